@@ -1,0 +1,15 @@
+# Notes
+
+## Open questions about the spec
+- **What is a meeting point?** Taken as a place where two pieces meet, and not as every pair of words. Only a small word at the start or end of a piece elides, or merges into the word before it. So `de le {ami}` and `de {le ami}` are both fixed, while "Merci de le dire" in the middle of a template is left as its author wrote it.
+- **What does a second pass get?** Plain text can't carry the marks for pronouns and titles. So both readings hold: the resolved pieces can be resolved again, and so can the whole text as one fixed piece.
+- **What if the tags weren't balanced to begin with?** They come back as they were. Refusing them would refuse valid HTML such as a lone `<li>`, and plain text such as `Anne <anne@example.org>`.
+- **Does anything elide before a protected title?** Yes, as in "l'auteur d'Antigone". Only the title's own words are left alone.
+
+## Rules that must always hold
+1. Elision is settled before merging: I get "de l'ami", and never "du ami".
+2. A word that I marked as a pronoun never merges, and no word of a protected title ever changes.
+3. A word that I listed as blocking elision, such as "hibou", is never elided before.
+4. My tags all come back, unchanged and in order, so balanced tags stay balanced.
+5. A second pass changes nothing.
+6. No meeting point is missed, and nothing else is touched: only the small words that my rules name, and the spaces after them.
