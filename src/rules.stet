@@ -1,0 +1,116 @@
+// The rules of one language, and what they say about two neighboring words.
+import unicode
+import ./pattern { Pattern }
+import ./spelling
+
+// Before a vowel, `word` is replaced. If its replacement ends in an apostrophe, as "l'" does, it's
+// joined to the next word. Otherwise, as with "cet" for "ce", the space stays.
+pub data Elision {
+  word: Text,
+  becomes: Text,
+  // If there are any, the rule applies before these words instead of before vowels.
+  only_before: List<Text> = [],
+}
+
+pub type RuleError = not_a_word(Text) | not_a_letter(Char) | already_elided(Text)
+
+pub RuleError is Shown {
+  fn text(self) -> Text {
+    match self {
+      :not_a_word(text) => "\"{text}\" isn't a single word"
+      :not_a_letter(char) => "\"{char}\" isn't a letter, so it can't be a vowel"
+      :already_elided(word) => "\"{word}\" is already elided, so it can't elide again"
+    }
+  }
+}
+
+// A word that a rule produces: how it's written, and the key that it's compared by.
+internal data Form { text: Text, key: Text }
+
+type ElisionRule { key: Text, becomes: Form, only_before: List<Pattern> }
+
+pub type Rules {
+  vowels: List<Char>,
+  elisions: List<ElisionRule>,
+  blocks_elision: List<Pattern>,
+  allows_elision: List<Pattern>,
+}
+
+// Checks a language's rules. Where several fit the same words, the first one listed applies.
+//
+// `vowels` has the letters that words elide before, and each stands for its accented forms too.
+// `blocks_elision` and `allows_elision` list the words that are exceptions to that, where "haut*"
+// means any word that starts with "haut". If a word is in both, the closer entry decides.
+pub fn Rules.new(
+  vowels: Str = "",
+  elisions: [Elision] = [],
+  blocks_elision: [Text] = [],
+  allows_elision: [Text] = [],
+) -> Rules fails RuleError {
+  letters = spelling.key_of(vowels).char_list()
+  for letter in letters {
+    if not spelling.is_alphanumeric(letter) { fail :not_a_letter(letter) }
+  }
+
+  elision_rules = elisions.map(parse_elision)
+
+  // A word that could elide twice would change again on a second pass.
+  for rule in elision_rules {
+    if elision_rules.any(other => other.key == rule.becomes.key) {
+      fail :already_elided(rule.becomes.text)
+    }
+  }
+
+  Rules {
+    vowels: letters,
+    elisions: elision_rules,
+    blocks_elision: parse_patterns(blocks_elision),
+    allows_elision: parse_patterns(allows_elision),
+  }
+}
+
+fn parse_elision(elision: Elision) -> ElisionRule {
+  word = parse_word(elision.word)
+  if spelling.ends_in_apostrophe(word.text) { fail RuleError.already_elided(word.text) }
+  ElisionRule {
+    key: word.key,
+    becomes: parse_word(elision.becomes),
+    only_before: parse_patterns(elision.only_before),
+  }
+}
+
+// Anything but one word could never match, or would put spaces or markup into a sentence.
+fn parse_word(text: Str) -> Form {
+  if not spelling.is_one_word(text) { fail RuleError.not_a_word(text) }
+  Form { text, key: spelling.key_of(text) }
+}
+
+fn parse_patterns(texts: [Text]) -> List<Pattern> {
+  texts.map(text => pattern.parse(text) else fail RuleError.not_a_word(text))
+}
+
+// What a word becomes before the next one, or none if it doesn't elide there.
+internal fn Rules.elided(self, key: Str, next_key: Str) -> Form? {
+  rule = try @elisions.first_where(rule => rule.key == key and @applies_before(rule, next_key))
+  rule.becomes
+}
+
+fn Rules.applies_before(self, rule: ElisionRule, next_key: Str) -> Bool {
+  if @blocks(next_key) { return false }
+  if not rule.only_before.is_empty() { return rule.only_before.any(word => word.matches(next_key)) }
+  @starts_with_vowel(next_key) or @allows_elision.any(word => word.matches(next_key))
+}
+
+// A tie blocks, since leaving a word alone is the smaller mistake.
+fn Rules.blocks(self, key: Str) -> Bool {
+  blocking = pattern.closest_fit(@blocks_elision, key) else return false
+  allowing = pattern.closest_fit(@allows_elision, key) else return true
+  blocking >= allowing
+}
+
+fn Rules.starts_with_vowel(self, key: Str) -> Bool {
+  initial = key.first_chars(1)
+  [initial.char_list(), unicode.nfd(initial).char_list()].any(chars => {
+    chars.first() is some(letter) and @vowels.has(letter)
+  })
+}

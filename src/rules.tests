@@ -1,0 +1,75 @@
+fn elided(word: Str, next: Str) -> Text {
+  rules = Rules.new(
+    vowels: "aeiouhœ",
+    elisions: [
+      Elision { word: "de", becomes: "d'" },
+      Elision { word: "si", becomes: "s'", only_before: ["il", "ils"] },
+      Elision { word: "ce", becomes: "c'", only_before: ["est"] },
+      Elision { word: "ce", becomes: "cet" },
+    ],
+    blocks_elision: ["hibou", "Haute", "héro*", "onze", "hyène"],
+    allows_elision: ["Yves", "héroï*", "hyène", "onze*"],
+  )
+
+  rules.elided(spelling.key_of(word), spelling.key_of(next))?.text else word
+}
+
+test elided {
+  "de", "Anne"          => "d'"
+  "de", "Évreux"        => "d'"
+  "de", "E\u{301}vreux" => "d'"
+  "de", "Œdipe"         => "d'"
+  "de", "homme"         => "d'"
+  "de", "Paris"         => "de"
+  "de", ""              => "de"
+  "par", "Anne"         => "par"
+  "si", "il"            => "s'"
+  "si", "elle"          => "si"
+  "si", "illustre"      => "si"
+  "ce", "est"           => "c'"
+  "ce", "ami"           => "cet"
+}
+
+test "an exception is a whole word, or the first part of a compound" {
+  expect elided("de", each("hibou", "HIBOU", "Haute-Savoie")) == "de"
+  expect elided("de", "Hauterive") == "d'"
+  expect elided("de", "Yves") == "d'" and elided("de", "Yokohama") == "de"
+}
+
+test "the closer exception decides, and a tie blocks" {
+  expect elided("de", "héros") == "de" and elided("de", "héroïne") == "d'"
+  expect elided("de", "onze") == "de"
+  expect elided("de", "hyène") == "de"
+}
+
+test "a blocking word also blocks a rule that names it" {
+  elisions = [Elision { word: "si", becomes: "s'", only_before: ["il*"] }]
+  rules = Rules.new(elisions: elisions, blocks_elision: ["ilot"])
+  expect rules.elided("si", "ils") is not none and rules.elided("si", "ilot") is none
+}
+
+test "an accented vowel doesn't stand for the plain one" {
+  rules = Rules.new("é", [Elision { word: "de", becomes: "d'" }])
+  expect rules.elided("de", "été") is not none and rules.elided("de", "eau") is none
+}
+
+test "a rule has to be made of single words" {
+  bad = each("", "de l'", "<b>", "*", "a*b")
+  expect Rules.new("a", [Elision { word: bad, becomes: "d'" }]) fails :not_a_word(_)
+  expect Rules.new("a", [Elision { word: "de", becomes: bad }]) fails :not_a_word(_)
+  expect Rules.new(blocks_elision: [bad]) fails :not_a_word(_)
+  expect Rules.new(allows_elision: [bad]) fails :not_a_word(_)
+  expect Rules.new("a, e") fails :not_a_letter(',')
+}
+
+test "an elided word can't elide again" {
+  ce = Elision { word: "ce", becomes: "cet" }
+  expect Rules.new("a", [ce, Elision { word: "Cet", becomes: "c'" }]) fails :already_elided("cet")
+  expect Rules.new("a", [Elision { word: "l'", becomes: "le" }]) fails :already_elided("l'")
+}
+
+test "an error names the word at fault" {
+  expect "{RuleError.not_a_word("de l'")}" == "\"de l'\" isn't a single word"
+  expect "{RuleError.not_a_letter(',')}" == "\",\" isn't a letter, so it can't be a vowel"
+  expect "{RuleError.already_elided("l'")}" == "\"l'\" is already elided, so it can't elide again"
+}

@@ -1,0 +1,53 @@
+// What words are made of, how they're compared, and how a new spelling takes an old one's capitals.
+import unicode
+
+pub fn is_apostrophe(char: Char) -> Bool { char is '\'' | '’' | 'ʼ' }
+
+pub fn ends_in_apostrophe(word: Str) -> Bool {
+  word.ends_with("'") or word.ends_with("’") or word.ends_with("ʼ")
+}
+
+// Letters, digits and combining accents. Unicode counts one of the apostrophes as a letter.
+pub fn is_alphanumeric(char: Char) -> Bool {
+  if unicode.is_letter(char) { return not is_apostrophe(char) }
+  unicode.category(char) is :decimal_number | :nonspacing_mark | :spacing_mark
+}
+
+// Two spellings are the same word if their keys are equal. A key ignores case, the style of an
+// apostrophe and how accents are encoded. It keeps the accents themselves, since "à" isn't "a".
+pub fn key_of(word: Str) -> Text {
+  if word.is_ascii() { return word.lower_ascii() }
+  unicode.nfc(unicode.fold_full(unicode.nfd(word))).replace("’", "'").replace("ʼ", "'")
+}
+
+pub fn starts_with_capital(word: Str) -> Bool {
+  var rest = word
+  rest.next_char() is some(initial) and unicode.is_upper(initial)
+}
+
+// Gives `form` the capitals of `word`, which it replaces. A single capital such as "À" could begin
+// a sentence or be part of a headline, so there the word that came `next` decides.
+pub fn with_capitals_of(form: Str, word: Str, next: Str) -> Text {
+  if not starts_with_capital(word) { return form }
+  if is_all_capitals(if letter_count(word) > 1 { word } else { next }) {
+    return unicode.upper(form)
+  }
+
+  var rest = form
+  initial = rest.next_char() else return form
+  "{unicode.title_char(initial)}{rest}"
+}
+
+fn is_all_capitals(word: Str) -> Bool { letter_count(word) > 1 and unicode.upper(word) == word }
+
+fn letter_count(word: Str) -> Int {
+  word.char_list().count(char => unicode.is_upper(char) or unicode.is_lower(char))
+}
+
+// Whether `text` is a single word, such as "de", "dell'" or "într-o".
+pub fn is_one_word(text: Str) -> Bool {
+  key = key_of(text)
+  key.trim_suffix("'")
+    .split('-')
+    .all(part => not part.is_empty() and part.char_list().all(is_alphanumeric))
+}
