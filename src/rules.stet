@@ -12,14 +12,24 @@ pub data Elision {
   only_before: List<Text> = [],
 }
 
-pub type RuleError = not_a_word(Text) | not_a_letter(Char) | already_elided(Text)
+// Two neighboring words that are replaced by one, as "de" and "le" are by "du". The second may be
+// an elided form, as in Italian, where "di" and "l'" make "dell'".
+pub data Merge { first: Text, second: Text, becomes: Text }
+
+pub type RuleError =
+  | not_a_word(Text)
+  | not_a_letter(Char)
+  | already_elided(Text)
+  | apostrophes_differ(Merge)
 
 pub RuleError is Shown {
   fn text(self) -> Text {
     match self {
       :not_a_word(text) => "\"{text}\" isn't a single word"
       :not_a_letter(char) => "\"{char}\" isn't a letter, so it can't be a vowel"
-      :already_elided(word) => "\"{word}\" is already elided, so it can't elide again"
+      :already_elided(word) => "\"{word}\" is already elided, so no rule can start with it"
+      :apostrophes_differ(merge) =>
+        "\"{merge.second}\" and \"{merge.becomes}\" must both end in an apostrophe, or neither"
     }
   }
 }
@@ -28,10 +38,12 @@ pub RuleError is Shown {
 internal data Form { text: Text, key: Text }
 
 type ElisionRule { key: Text, becomes: Form, only_before: List<Pattern> }
+type MergeRule { first_key: Text, second_key: Text, becomes: Form }
 
 pub type Rules {
   vowels: List<Char>,
   elisions: List<ElisionRule>,
+  merges: List<MergeRule>,
   blocks_elision: List<Pattern>,
   allows_elision: List<Pattern>,
 }
@@ -44,6 +56,7 @@ pub type Rules {
 pub fn Rules.new(
   vowels: Str = "",
   elisions: [Elision] = [],
+  merges: [Merge] = [],
   blocks_elision: [Text] = [],
   allows_elision: [Text] = [],
 ) -> Rules fails RuleError {
@@ -64,19 +77,39 @@ pub fn Rules.new(
   Rules {
     vowels: letters,
     elisions: elision_rules,
+    merges: merges.map(parse_merge),
     blocks_elision: parse_patterns(blocks_elision),
     allows_elision: parse_patterns(allows_elision),
   }
 }
 
 fn parse_elision(elision: Elision) -> ElisionRule {
-  word = parse_word(elision.word)
-  if spelling.ends_in_apostrophe(word.text) { fail RuleError.already_elided(word.text) }
   ElisionRule {
-    key: word.key,
+    key: parse_full_word(elision.word).key,
     becomes: parse_word(elision.becomes),
     only_before: parse_patterns(elision.only_before),
   }
+}
+
+fn parse_merge(merge: Merge) -> MergeRule {
+  rule = MergeRule {
+    first_key: parse_full_word(merge.first).key,
+    second_key: parse_word(merge.second).key,
+    becomes: parse_word(merge.becomes),
+  }
+
+  // The merged word stands where the second did, so "du" for "de l'" would give "duami".
+  if spelling.ends_in_apostrophe(merge.second) != spelling.ends_in_apostrophe(merge.becomes) {
+    fail RuleError.apostrophes_differ(merge)
+  }
+
+  rule
+}
+
+fn parse_full_word(text: Str) -> Form {
+  word = parse_word(text)
+  if spelling.ends_in_apostrophe(text) { fail RuleError.already_elided(text) }
+  word
 }
 
 // Anything but one word could never match, or would put spaces or markup into a sentence.
@@ -92,6 +125,13 @@ fn parse_patterns(texts: [Text]) -> List<Pattern> {
 // What a word becomes before the next one, or none if it doesn't elide there.
 internal fn Rules.elided(self, key: Str, next_key: Str) -> Form? {
   rule = try @elisions.first_where(rule => rule.key == key and @applies_before(rule, next_key))
+  rule.becomes
+}
+
+// The word that replaces two neighbors, or none if they don't merge.
+internal fn Rules.merged(self, first_key: Str, second_key: Str) -> Form? {
+  rule =
+    try @merges.first_where(rule => rule.first_key == first_key and rule.second_key == second_key)
   rule.becomes
 }
 

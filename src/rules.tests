@@ -68,8 +68,30 @@ test "an elided word can't elide again" {
   expect Rules.new("a", [Elision { word: "l'", becomes: "le" }]) fails :already_elided("l'")
 }
 
+test "two words merge only in the order that the rule gives" {
+  rules = Rules.new(merges: [Merge { first: "À", second: "le", becomes: "au" }])
+  expect rules.merged("à", "le")?.text == "au"
+  expect rules.merged("le", "à") is none and rules.merged("a", "le") is none
+}
+
+fn merge_rules(first: Str, second: Str, becomes: Str) -> Rules {
+  Rules.new(merges: [Merge { first, second, becomes }])
+}
+
+test "a merge can't add an apostrophe or lose one" {
+  expect merge_rules("di", "l’", "dell'").merged("di", "l'")?.text == "dell'"
+  expect merge_rules("de", "l'", "du") fails :apostrophes_differ(_)
+  expect merge_rules("di", "lo", "dell'") fails :apostrophes_differ(_)
+  expect merge_rules("d'", "el", "del") fails :already_elided("d'")
+  expect merge_rules("de", "la", "de la") fails :not_a_word("de la")
+}
+
 test "an error names the word at fault" {
-  expect "{RuleError.not_a_word("de l'")}" == "\"de l'\" isn't a single word"
-  expect "{RuleError.not_a_letter(',')}" == "\",\" isn't a letter, so it can't be a vowel"
-  expect "{RuleError.already_elided("l'")}" == "\"l'\" is already elided, so it can't elide again"
+  expect "{RuleError.not_a_word("de l'")}" == `"de l'" isn't a single word`
+  expect "{RuleError.not_a_letter(',')}" == `"," isn't a letter, so it can't be a vowel`
+  expect "{RuleError.already_elided("l'")}"
+    == `"l'" is already elided, so no rule can start with it`
+
+  error = RuleError.apostrophes_differ(Merge { first: "de", second: "l'", becomes: "du" })
+  expect "{error}" == `"l'" and "du" must both end in an apostrophe, or neither`
 }
