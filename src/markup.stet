@@ -1,0 +1,105 @@
+// Finds the characters that a reader sees in marked-up text. Whatever lies between them is markup.
+import html
+import unicode
+import html/appearance
+
+// One visible character, and the bytes of the source that spell it, such as "é" or "&eacute;".
+pub data Glyph {
+  char: Char,
+  start: Size,
+  end: Size,
+  // Whether a tag that parts words, such as <br> or </p>, lies between it and the glyph before.
+  follows_break: Bool,
+}
+
+type Reader { glyphs: List<Glyph> = [], has_break: Bool = false }
+
+pub fn glyphs_of(source: Str) -> List<Glyph> {
+  var reader = Reader {}, tokens = html.tokenizer(source), start = 0, is_code = false
+  while tokens.next() is some(token) {
+    match token {
+      :start(tag) => {
+        is_code = holds_code(tag.name)
+        if tag.is_self_closing and tag.name != "wbr" or parts_words(tag.name) {
+          reader.has_break = true
+        }
+      }
+      :end(name) => {
+        is_code = false
+        if parts_words(name) { reader.has_break = true }
+      }
+      :text(_) => if not is_code { reader.read_text(source[..tokens.position], start) }
+      :comment(_) => {}
+    }
+
+    start = tokens.position
+  }
+
+  reader.glyphs
+}
+
+fn holds_code(tag_name: Str) -> Bool { tag_name is "script" | "style" }
+
+fn parts_words(tag_name: Str) -> Bool {
+  appearance.separates_words(tag_name) or holds_code(tag_name) or is_object(tag_name)
+}
+
+// These show something other than text, so the words on either side of one don't meet.
+fn is_object(tag_name: Str) -> Bool {
+  tag_name is "img" | "input" | "svg" | "math" | "canvas" | "video" | "audio" | "iframe" | "embed"
+    | "object"
+}
+
+// Reads `source` from `from` to its end, where there are no HTML tags.
+fn Reader.read_text(edit self, source: Str, from: Size) {
+  var rest = source[from..]
+  while not rest.is_empty() {
+    start = source.size - rest.size
+    if numbered_tag_at(rest) is some(tag) {
+      if tag.is_self_closing { @has_break = true }
+      rest = rest[tag.size..]
+      continue
+    }
+
+    (char, size) = character_at(rest)
+    rest = rest[size..]
+
+    // Soft hyphens and the direction marks that formatters put around values are as good as markup.
+    if unicode.is_default_ignorable(char) { continue }
+    @glyphs.push(Glyph { char, start, end: start + size, follows_break: @has_break })
+    @has_break = false
+  }
+}
+
+data NumberedTag { size: Size, is_self_closing: Bool }
+
+const digits = ascii_set("0123456789")
+
+// Translation libraries write <0>, <0/> and </>, which HTML doesn't count as tags.
+fn numbered_tag_at(text: Str) -> NumberedTag? {
+  if text.starts_with("</>") { return NumberedTag { size: 3, is_self_closing: false } }
+  if not text.starts_with("<") { return none }
+
+  end = text.bytes.skip(1, digits)
+  if end == 1 { return none }
+  if text[end..].starts_with(">") { return NumberedTag { size: end + 1, is_self_closing: false } }
+  if text[end..].starts_with("/>") { return NumberedTag { size: end + 2, is_self_closing: true } }
+  none
+}
+
+// Returns the character that `text` starts with, and how many bytes spell it.
+fn character_at(text: Str) -> (Char, Size) {
+  if reference_at(text) is some(found) { return found }
+
+  var rest = text
+  char = rest.next_char() else panic("the text isn't empty")
+  (char, text.size - rest.size)
+}
+
+// A reference needs its semicolon here. Without one, respelling the word after it could change what
+// it refers to, as when "&#x20à" becomes "&#x20au".
+fn reference_at(text: Str) -> (Char, Size)? {
+  (decoded, size) = try html.parse_reference(try text.strip_prefix("&"), false)
+  [char] = decoded.char_list() else return none
+  if text[size] == ';' { (char, size + 1) } else { none }
+}

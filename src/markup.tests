@@ -1,0 +1,39 @@
+// The visible text, with a | for each break.
+fn seen(source: Str) -> Text {
+  glyphs_of(source)
+    .map(glyph => "{if glyph.follows_break { "|" } else { "" }}{glyph.char}")
+    .join("")
+}
+
+test seen {
+  "de l'été"                          => "de l'été"
+  "de <b>l</b>e"                      => "de le"
+  `<a title="x > y">a</a>`            => "a"
+  "a<!-- <b> de -->b"                 => "ab"
+  "<city>a</city><link>b</link>"      => "ab"
+  "a<br>b<img src=x>c<icon/>d<wbr/>e" => "a|b|c|de"
+  "a<input>b<svg></svg>c"             => "a|b|c"
+  "<p>a</p><P>b</P>c"                 => "|a|b|c"
+  "a<script>de <b> le</script>b"      => "a|b"
+  "a<style>de le</style>b"            => "a|b"
+  "a<0>b</0><12>c</>d<1/>e"           => "abcd|e"
+  "1 < 2 <3 <> 4"                     => "1 < 2 <3 <> 4"
+  "a<b class="                        => "a"
+  "&Eacute;&#39;&nbsp;&lt;b&gt;"      => "É'\u{a0}<b>"
+  "R&D &eacute &nosuch; &"            => "R&D &eacute &nosuch; &"
+  "\u{2068}a\u{ad}b&shy;c\u{2069}"    => "abc"
+}
+
+test "a glyph knows the bytes that spell it" {
+  source = "é<b>&amp;</b>\r\n"
+  expect glyphs_of(source).map(glyph => source[glyph.start..glyph.end])
+    == ["é", "&amp;", "\r", "\n"]
+}
+
+test "glyphs come in order, and never overlap" (source: Text) {
+  var end = 0
+  for glyph in glyphs_of("<b>é{source}") {
+    expect end <= glyph.start < glyph.end
+    end = glyph.end
+  }
+}
