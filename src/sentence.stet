@@ -1,0 +1,188 @@
+// Joins a sentence's pieces, and splits what a reader would see into words.
+import ./markup { Glyph }
+import ./spelling
+
+// One part of a sentence. Its text is markup, so escape a value that may hold a < or an &.
+pub type Piece =
+  | fixed(Text)      // The template's own text.
+  | inserted(Text)   // A value.
+  | pronoun(Text)    // Its words may elide, but never merge.
+  | protected(Text)  // A title or a name, whose words never change.
+
+pub fn Piece.text(self) -> Str {
+  match self {
+    :fixed(text) | :inserted(text) | :pronoun(text) | :protected(text) => text
+  }
+}
+
+// The kind of piece that a word is in.
+internal type Role = fixed | inserted | pronoun | protected
+
+fn Piece.role(self) -> Role {
+  match self {
+    :fixed(_) => :fixed
+    :inserted(_) => :inserted
+    :pronoun(_) => :pronoun
+    :protected(_) => :protected
+  }
+}
+
+// What lies between a word and the next one, apart from formatting tags.
+internal type Gap =
+  | spaces   // There may be none, as after "l'".
+  | quote    // An opening quotation mark.
+  | barrier  // A blank line, a tag such as <br>, or the end of the sentence.
+
+// A word, or a single punctuation mark, which no rule can name.
+internal data Word {
+  text: Text,
+  key: Text,
+  role: Role,
+  gap: Gap,
+  // Whether the word before it, and the word after it, start in other pieces.
+  starts_piece: Bool,
+  ends_piece: Bool,
+}
+
+// A word's glyphs are start..end, and the spaces right after it are end..spaces_end.
+internal data Place { start: Size, end: Size, spaces_end: Size }
+
+internal data Sentence {
+  source: Text,
+  piece_ends: List<Size>,
+  glyphs: List<Glyph>,
+  words: List<Word>,
+  // There's one for each word.
+  places: List<Place>,
+}
+
+// The pieces are joined first, since a tag or a word can run through several of them.
+internal fn read(pieces: [Piece]) -> Sentence {
+  var source = "", piece_ends = List<Size>()
+  for piece in pieces {
+    source.add(piece.text())
+    piece_ends.push(source.size)
+  }
+
+  glyphs = markup.glyphs_of(source)
+  places = places_of(glyphs)
+  var sentence = Sentence { source, piece_ends, glyphs, words: [], places }
+  sentence.words = List.filled_by(sentence.places.size, index => sentence.word_at(index, pieces))
+  sentence
+}
+
+// The index of the piece that a glyph starts in.
+internal fn Sentence.piece_of(self, glyph: Size) -> Size {
+  @piece_ends.partition_point(end => end <= @glyphs[glyph].start)
+}
+
+fn Sentence.word_at(self, index: Size, pieces: [Piece]) -> Word {
+  place = @places[index]
+  var text = ""
+  for glyph in @glyphs[place.start..place.end] { text.push_char(glyph.char) }
+
+  piece = @piece_of(place.start)
+  is_last = index == @places.size - 1
+  Word {
+    key: spelling.key_of(text),
+    text,
+    role: @role_at(place, pieces),
+    gap: if is_last { :barrier } else { gap_of(@glyphs[place.end..@places[index + 1].start + 1]) },
+    starts_piece: if index == 0 {
+      pieces[piece] is not :fixed(_)
+    } else {
+      @piece_of(@places[index - 1].start) != piece
+    },
+    ends_piece: not is_last and @piece_of(@places[index + 1].start) != piece,
+  }
+}
+
+// A word that's only partly in a marked piece is protected, since respelling it would lose the
+// mark.
+fn Sentence.role_at(self, place: Place, pieces: [Piece]) -> Role {
+  first = @piece_of(place.start)
+  for glyph in place.start + 1..place.end {
+    piece = @piece_of(glyph)
+    if piece != first and (is_marked(pieces[first]) or is_marked(pieces[piece])) {
+      return :protected
+    }
+  }
+
+  pieces[first].role()
+}
+
+fn is_marked(piece: Piece) -> Bool { piece is :pronoun(_) | :protected(_) }
+
+// `glyphs` has those between two words, and then the first of the second word.
+fn gap_of(glyphs: [Glyph]) -> Gap {
+  var gap = Gap.spaces, newlines = 0
+  for index, glyph in glyphs {
+    if glyph.char == '\n' { newlines += 1 }
+    if glyph.follows_break or newlines > 1 { return :barrier }
+    if index < glyphs.size - 1 and not glyph.char.is_space() {
+      gap = :quote
+      newlines = 0
+    }
+  }
+
+  gap
+}
+
+fn places_of(glyphs: [Glyph]) -> List<Place> {
+  var places = List<Place>(), at = 0
+  while at < glyphs.size {
+    if glyphs[at].char.is_space() or opens_quote(glyphs, at) {
+      at += 1
+      continue
+    }
+
+    start = at
+    end = word_end(glyphs, start)
+    at = end
+    while continuation(glyphs, at) is some(char) and char.is_space() { at += 1 }
+    places.push(Place { start, end, spaces_end: at })
+  }
+
+  places
+}
+
+// An apostrophe is the last character of a word, so "qu'à" is two.
+fn word_end(glyphs: [Glyph], start: Size) -> Size {
+  claim result > start
+
+  var end = start + 1
+  if not is_in_word(glyphs, start) { return end }
+  while continuation(glyphs, end) is some(char) {
+    if spelling.is_apostrophe(char) { return end + 1 }
+    if not is_in_word(glyphs, end) { break }
+    end += 1
+  }
+
+  end
+}
+
+// The character at `at`, unless there's a break before it.
+fn continuation(glyphs: [Glyph], at: Int) -> Char? {
+  glyph = try glyphs.get(at)
+  if glyph.follows_break { none } else { glyph.char }
+}
+
+fn is_in_word(glyphs: [Glyph], at: Size) -> Bool {
+  is_word_character(glyphs[at].char) or glyphs[at].char == '.' and touches_word(glyphs, at)
+}
+
+// A straight quote could also be a closing one.
+fn opens_quote(glyphs: [Glyph], at: Size) -> Bool {
+  glyphs[at].char is '«' | '‹' | '“' | '„' or glyphs[at].char == '"' and touches_word(glyphs, at)
+}
+
+fn touches_word(glyphs: [Glyph], at: Size) -> Bool {
+  continuation(glyphs, at + 1) is some(char) and is_word_character(char)
+}
+
+// The symbols keep "prends-le", "@le" and "lang=de" whole, so that no small word is found in them.
+// With < and & among them, a new spelling can't complete a tag or a character reference.
+fn is_word_character(char: Char) -> Bool {
+  spelling.is_alphanumeric(char)
+    or char is '-' | '\u{2010}' | '\u{2011}' | '_' | '/' | '\\' | '@' | '#' | '=' | '<' | '&'
+}

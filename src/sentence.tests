@@ -1,0 +1,54 @@
+fn words_in(text: Str) -> Text { read([:fixed(text)]).words.map(word => word.text).join("|") }
+
+test words_in {
+  ""                              => ""
+  "  de\u{a0}le\u{202f}\tchat\n"  => "de|le|chat"
+  "jusqu'à l’été, (oui)."         => "jusqu'|à|l’|été|,|(|oui|)|."
+  "<b>gran</b>de a<br>b"          => "grande|a|b"
+  "prends-le example.de @le a/de" => "prends-le|example.de|@le|a/de"
+  "e\u{301}te\u{301} l&#39;an"    => "e\u{301}te\u{301}|l'|an"
+  `« a » "b" 'c'`                 => `a|»|b|"|'|c'`
+}
+
+fn first_gap(text: Str) -> Gap { read([:fixed(text)]).words[0].gap }
+
+test first_gap {
+  "de <i> Anne"      => :spaces
+  "de\r\n  Anne"     => :spaces
+  "l'ami"            => :spaces
+  "de « Anne »"      => :quote
+  `de "Anne"`        => :quote
+  "de\r\n\r\nAnne"   => :barrier
+  "de <br>Anne"      => :barrier
+  "de </p> « Anne »" => :barrier
+  "de "              => :barrier
+}
+
+// Puts [ before each word that starts a piece, and ] after each that ends one.
+fn edges(pieces: [Piece]) -> Text {
+  read(pieces).words
+    .map(
+      word => "{if word.starts_piece { "[" } else { "" }}{word.text}{if word.ends_piece { "]" } else { "" }}"
+    )
+    .join(" ")
+}
+
+test edges {
+  [:fixed("près de "), :inserted("le vieux port"), :fixed(".")] => "près de] [le vieux port] [."
+  [:inserted("le ami")]                                         => "[le ami"
+  [:fixed("de "), :inserted(""), :fixed(" Anne")]               => "de] [Anne"
+  [:fixed("de le"), :inserted("s"), :fixed(" amis")]            => "de les] [amis"
+  [:fixed(`de <a href="`), :inserted("/le"), :fixed(`">Anne</a>`)] => "de] [Anne"
+}
+
+test "a word has the role of its piece" {
+  sentence = read([:fixed("a "), :inserted("b "), :pronoun("c "), :protected("d e")])
+  expect sentence.words.map(word => word.role)
+    == [:fixed, :inserted, :pronoun, :protected, :protected]
+}
+
+test "a word that's only partly marked is protected" {
+  expect read([:fixed("l"), :pronoun("e")]).words[0].role == :protected
+  expect read([:pronoun("le"), :inserted("s")]).words[0].role == :protected
+  expect read([:fixed("le"), :inserted("s")]).words[0].role == :fixed
+}
