@@ -15,8 +15,17 @@ pub fn Piece.text(self) -> Str {
   }
 }
 
+internal fn Piece.with_text(self, take text: Text) -> Piece {
+  match self {
+    :fixed(_) => :fixed(text)
+    :inserted(_) => :inserted(text)
+    :pronoun(_) => :pronoun(text)
+    :protected(_) => :protected(text)
+  }
+}
+
 // The kind of piece that a word is in.
-internal type Role = fixed | inserted | pronoun | protected
+pub type Role = fixed | inserted | pronoun | protected
 
 fn Piece.role(self) -> Role {
   match self {
@@ -28,13 +37,13 @@ fn Piece.role(self) -> Role {
 }
 
 // What lies between a word and the next one, apart from formatting tags.
-internal type Gap =
+pub type Gap =
   | spaces   // There may be none, as after "l'".
   | quote    // An opening quotation mark.
   | barrier  // A blank line, a tag such as <br>, or the end of the sentence.
 
 // A word, or a single punctuation mark, which no rule can name.
-internal data Word {
+pub data Word {
   text: Text,
   key: Text,
   role: Role,
@@ -42,12 +51,15 @@ internal data Word {
   // Whether the word before it, and the word after it, start in other pieces.
   starts_piece: Bool,
   ends_piece: Bool,
+  // It stands for the words from..to of the sentence as it was read. That's one, until it merges.
+  from: Size,
+  to: Size,
 }
 
 // A word's glyphs are start..end, and the spaces right after it are end..spaces_end.
-internal data Place { start: Size, end: Size, spaces_end: Size }
+pub data Place { start: Size, end: Size, spaces_end: Size }
 
-internal data Sentence {
+pub data Sentence {
   source: Text,
   piece_ends: List<Size>,
   glyphs: List<Glyph>,
@@ -57,7 +69,7 @@ internal data Sentence {
 }
 
 // The pieces are joined first, since a tag or a word can run through several of them.
-internal fn read(pieces: [Piece]) -> Sentence {
+pub fn read(pieces: [Piece]) -> Sentence {
   var source = "", piece_ends = List<Size>()
   for piece in pieces {
     source.add(piece.text())
@@ -72,7 +84,7 @@ internal fn read(pieces: [Piece]) -> Sentence {
 }
 
 // The index of the piece that a glyph starts in.
-internal fn Sentence.piece_of(self, glyph: Size) -> Size {
+pub fn Sentence.piece_of(self, glyph: Size) -> Size {
   @piece_ends.partition_point(end => end <= @glyphs[glyph].start)
 }
 
@@ -94,6 +106,8 @@ fn Sentence.word_at(self, index: Size, pieces: [Piece]) -> Word {
       @piece_of(@places[index - 1].start) != piece
     },
     ends_piece: not is_last and @piece_of(@places[index + 1].start) != piece,
+    from: index,
+    to: index + 1,
   }
 }
 

@@ -1,0 +1,31 @@
+// Rules for French, to copy and add to. A dictionary has many more words that block elision.
+import elision { Elision, Rules }
+
+pub fn rules() -> Rules {
+  Rules.new(
+    vowels: "aeiouhæœ",
+    elisions: [
+      Elision { word: "de", becomes: "d'" },
+      Elision { word: "le", becomes: "l'" },
+      Elision { word: "la", becomes: "l'" },
+      Elision { word: "je", becomes: "j'" },
+      Elision { word: "me", becomes: "m'" },
+      Elision { word: "te", becomes: "t'" },
+      Elision { word: "se", becomes: "s'" },
+      Elision { word: "ne", becomes: "n'" },
+      Elision { word: "que", becomes: "qu'" },
+      Elision { word: "jusque", becomes: "jusqu'" },
+      Elision { word: "si", becomes: "s'", only_before: ["il", "ils"] },
+      Elision { word: "ce", becomes: "c'", only_before: ["est", "était", "étaient", "en"] },
+      Elision { word: "ce", becomes: "cet" },
+      Elision { word: "ma", becomes: "mon" },
+      Elision { word: "ta", becomes: "ton" },
+      Elision { word: "sa", becomes: "son" },
+    ],
+    blocks_elision: [
+      "haricot*", "haut*", "Havane", "Havre", "Haye", "héros", "hibou*", "Hollande", "Hongrie",
+      "huit", "huitième", "onze", "onzième", "oui",
+    ],
+    allows_elision: ["y", "yeux", "Yonne", "Yves", "Yvelines"],
+  )
+}

@@ -1,0 +1,88 @@
+import elision { Piece }
+import ../demo/french
+
+// In these templates, [ and ] go around an inserted value.
+fn pieces_of(template: Str) -> List<Piece> {
+  parts = template.split_in(ascii_set("[]"))
+  List.filled_by(parts.size, at => if at % 2 == 0 {
+    Piece.fixed(parts[at])
+  } else {
+    Piece.inserted(parts[at])
+  })
+}
+
+// Resolves the pieces, and expects that neither kind of second pass changes the result.
+fn resolved(pieces: [Piece]) -> Text {
+  rules = french.rules()
+  once = elision.resolve_pieces(pieces, rules)
+  expect elision.resolve_pieces(once, rules) == once
+
+  text = elision.resolve(pieces, rules)
+  expect elision.resolve([:fixed(text)], rules) == text
+  text
+}
+
+fn filled(template: Str) -> Text { resolved(pieces_of(template)) }
+
+test "a small word elides before a vowel" {
+  expect filled("Je viens de [Orléans].") == "Je viens d'Orléans."
+  expect filled("Je viens de [Paris].") == "Je viens de Paris."
+  expect filled("[la] [école] que [il] aime") == "l'école qu'il aime"
+  expect filled("[le ami] de [Yves]") == "l'ami d'Yves"
+  expect filled("si [il] vient, si [elle] vient") == "s'il vient, si elle vient"
+  expect filled("ce [ami] et ma [amie]") == "cet ami et mon amie"
+  expect filled("de [] [amis]") == "d'amis"
+  expect resolved([]) == ""
+}
+
+test "a listed word blocks elision" {
+  expect filled("le [hibou] et le [homme]") == "le hibou et l'homme"
+  expect filled("le [héros] et la [héroïne]") == "le héros et l'héroïne"
+  expect filled("de [Haute-Savoie]") == "de Haute-Savoie"
+  expect filled("de [<b>H</b>ollande]") == "de <b>H</b>ollande"
+}
+
+test "an elided word keeps its capitals" {
+  expect filled("De [Orléans] à Paris") == "D'Orléans à Paris"
+  expect filled("QUE [IL] VIENNE") == "QU'IL VIENNE"
+}
+
+test "elision reaches across formatting" {
+  expect filled("de <b>[Orléans]</b>") == "d'<b>Orléans</b>"
+  expect filled("<i>de </i> [<b> Orléans</b>]") == "<i>d'</i><b>Orléans</b>"
+  expect filled("<b>L</b>e [ami]") == "<b>L'</b>ami"
+  expect filled("de&nbsp;[&Eacute;vreux]") == "d'&Eacute;vreux"
+  expect filled("de&nb[sp;Anne]") == "d'Anne"
+  expect filled("de <0>\u{2068}[Anne]\u{2069}</0>") == "d'<0>\u{2068}Anne\u{2069}</0>"
+  expect filled("de «\u{a0}[Antigone]\u{a0}»") == "d'«\u{a0}Antigone\u{a0}»"
+}
+
+test "words that don't meet are left alone" {
+  template = each(
+    "de, [Anne]",
+    "de ([Anne])",
+    "de<br>[Anne]",
+    "<td>de</td><td>[Anne]</td>",
+    "de\n\n[Anne]",
+    "de [<img src=a.png>] à",
+    `<a title="de [Anne]">ici</a>`,
+    "<script>de [Anne]</script>",
+    "prends-le [avec] toi",
+    "example.de [est] ouvert",
+    "<b>gran</b>de [amie]",
+    "[Anne] voit le ami ici",
+  )
+
+  expect filled(template) == template.replace("[", "").replace("]", "")
+}
+
+test "the end of a name isn't taken for a small word" {
+  expect filled("[Minh Le] a écrit à [Jack Ma] hier") == "Minh Le a écrit à Jack Ma hier"
+  expect filled("[près de] [Orléans]") == "près d'Orléans"
+  expect filled("[Le] [ami]") == "L'ami"
+}
+
+test "a protected title doesn't elide, but the word before it does" {
+  expect resolved([:fixed("de "), :protected("Antigone")]) == "d'Antigone"
+  expect resolved([:protected("Le"), :fixed(" a écrit")]) == "Le a écrit"
+}
