@@ -1,5 +1,5 @@
 // Rules for French, to copy and add to. A dictionary has many more words that block elision.
-import elision { Elision, Rules }
+import elision { Elision, Merge, Rules }
 
 pub fn rules() -> Rules {
   Rules.new(
@@ -21,6 +21,16 @@ pub fn rules() -> Rules {
       Elision { word: "ma", becomes: "mon" },
       Elision { word: "ta", becomes: "ton" },
       Elision { word: "sa", becomes: "son" },
+    ],
+    merges: [
+      Merge { first: "de", second: "le", becomes: "du" },
+      Merge { first: "de", second: "les", becomes: "des" },
+      Merge { first: "de", second: "lequel", becomes: "duquel" },
+      Merge { first: "à", second: "le", becomes: "au" },
+      Merge { first: "à", second: "les", becomes: "aux" },
+      Merge { first: "à", second: "lequel", becomes: "auquel" },
+      // "beaucoup de" and "des amis" make "beaucoup d'amis".
+      Merge { first: "de", second: "des", becomes: "de" },
     ],
     blocks_elision: [
       "haricot*", "haut*", "Havane", "Havre", "Haye", "héros", "hibou*", "Hollande", "Hongrie",

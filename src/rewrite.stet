@@ -1,5 +1,5 @@
 // Writes settled words back into the pieces that they were read from.
-import ./sentence { Piece, Sentence, Word }
+import ./sentence { Piece, Place, Sentence, Word }
 import ./spelling
 
 // Replaces one glyph. There's no way to edit anything else, which is what keeps the markup intact.
@@ -10,15 +10,40 @@ pub fn rewrite(pieces: [Piece], sentence: Sentence, settled: [Word]) -> List<Pie
   List.filled_by(pieces.size, index => pieces[index].with_text(texts[index]))
 }
 
+// The new spelling goes where the first of the words that it stands for began.
 fn edits_for(sentence: Sentence, word: Word) -> List<Edit> {
   var edits = List<Edit>()
-  if word.text == sentence.words[word.from].text { return edits }
+  if word.to == word.from + 1 and word.text == sentence.words[word.from].text { return edits }
 
-  place = sentence.places[word.from]
-  end = if spelling.ends_in_apostrophe(word.text) { place.spaces_end } else { place.end }
-  for glyph in place.start..end { edits.push(Edit { glyph }) }
+  kept = kept_spaces(sentence, word)
+  for index in word.from..word.to {
+    place = sentence.places[index]
+    end = if kept == index { place.end } else { place.spaces_end }
+    for glyph in place.start..end { edits.push(Edit { glyph }) }
+  }
+
   edits[0].text = word.text
   edits
+}
+
+// Of the words that `word` stands for, returns the one whose spaces stay, if any do.
+fn kept_spaces(sentence: Sentence, word: Word) -> Size? {
+  last = word.to - 1
+  if spelling.ends_in_apostrophe(word.text) {
+    return if spelling.ends_in_apostrophe(sentence.words[last].text) { last } else { none }
+  }
+
+  // "de <b>le Havre</b>" gives "du <b>Havre</b>", and "<b>de le</b> chat" gives "<b>du</b> chat".
+  if takes_its_space(sentence, sentence.places[last]) { word.from } else { last }
+}
+
+// Whether a word is followed by one ordinary space, in the same piece and with no markup between.
+fn takes_its_space(sentence: Sentence, place: Place) -> Bool {
+  if place.spaces_end != place.end + 1 { return false }
+  space = sentence.glyphs[place.end]
+  space.char == ' '
+    and space.start == sentence.glyphs[place.end - 1].end
+    and sentence.piece_of(place.end) == sentence.piece_of(place.start)
 }
 
 // Returns the new text of each piece. The edits are in order, and a glyph's new text goes to the

@@ -3,12 +3,33 @@ import ./rules { Form, Rules }
 import ./sentence { Word }
 import ./spelling
 
-// Works from the last word to the first, so each word meets one that's already in its final form.
+// Works from the last word to the first. A word has had its chance to elide by the time that the
+// one before it could merge with it, so "de le ami" becomes "de l'ami" and not "du ami".
 pub fn settle(words: [Word], rules: Rules) -> List<Word> {
+  // `done` is in reverse, so the two lists' last words are neighbors.
   var pending = copy words, done = List<Word>()
   while pending.pop() is some(word) {
-    if done.last() is some(next) and elision(word, next, rules) is some(form) {
+    next = done.last() else {
+      done.push(word)
+      continue
+    }
+
+    if elision(word, next, rules) is some(form) {
       pending.push(respelled(word, form, next))
+    } else if merger(word, next, rules) is some(form) {
+      _ = done.pop()
+
+      // The merged word has a new neighbor, which may now start its piece, so both go round again.
+      after = done.pop()
+        .map(after => Word { ..after, starts_piece: after.starts_piece or next.starts_piece })
+      pending.push(Word {
+        ..respelled(word, form, next),
+        gap: next.gap,
+        ends_piece: after?.starts_piece else false,
+        to: next.to,
+      })
+
+      if after is some(neighbor) { pending.push(neighbor) }
     } else {
       done.push(word)
     }
@@ -22,6 +43,17 @@ fn elision(word: Word, next: Word, rules: Rules) -> Form? {
   if not is_at_edge(word) or is_kept(word) or word.gap is :barrier { return none }
   rules.elided(word.key, next.key)
 }
+
+// It's `next` that has to be at an edge, so that "{name} de le voir" stays as its author wrote it.
+fn merger(word: Word, next: Word, rules: Rules) -> Form? {
+  if not (is_at_edge(next) and can_merge(word) and can_merge(next) and word.gap is :spaces) {
+    return none
+  }
+
+  rules.merged(word.key, next.key)
+}
+
+fn can_merge(word: Word) -> Bool { word.role is not :pronoun and not is_kept(word) }
 
 fn is_at_edge(word: Word) -> Bool { word.starts_piece or word.ends_piece }
 

@@ -86,3 +86,76 @@ test "a protected title doesn't elide, but the word before it does" {
   expect resolved([:fixed("de "), :protected("Antigone")]) == "d'Antigone"
   expect resolved([:protected("Le"), :fixed(" a écrit")]) == "Le a écrit"
 }
+
+test "a preposition merges with an article" {
+  expect filled("de [Le Havre] à [les Andelys]") == "du Havre aux Andelys"
+  expect filled("de le [chat] à [le] [chien]") == "du chat au chien"
+  expect filled("[près de] les [arbres]") == "près des arbres"
+  expect filled("de [la Rochelle]") == "de la Rochelle"
+  expect filled("Tu penses à [lequel]?") == "Tu penses auquel?"
+  expect filled("de le[s] [amis]") == "des amis"
+}
+
+test "elision is settled before merging" {
+  template = each("de le [ami]", "de [le ami]", "de [le] [ami]", "[de] le ami", "[de le] ami")
+  expect filled(template) == "de l'ami"
+  expect filled(template.replace("ami", "hibou")) == "du hibou"
+  expect filled(template.replace("ami", "« ami »")) == "de l'« ami »"
+}
+
+test "a merged word meets its new neighbors" {
+  expect filled("[jusque] à [Le Havre]") == "jusqu'au Havre"
+  expect filled("jusqu'à [Le Havre]") == "jusqu'au Havre"
+  expect filled("beaucoup de [des amis]") == "beaucoup d'amis"
+  expect filled("beaucoup de [des chats]") == "beaucoup de chats"
+}
+
+test "a merged word takes the capitals of the first" {
+  expect filled("À [Le Havre]") == "Au Havre"
+  expect filled("À [LE HAVRE]") == "AU HAVRE"
+  expect filled("à [LE HAVRE]") == "au HAVRE"
+}
+
+test "merging reaches across formatting, and leaves one space outside it" {
+  expect filled(`à <a href="/le">[Le Havre]</a>`) == `au <a href="/le">Havre</a>`
+  expect filled("<b>de [le]</b> chat") == "<b>du</b> chat"
+  expect filled("de <b>[le]</b> chat") == "du<b></b> chat"
+  expect filled("à le&nbsp;[3 mai]") == "au&nbsp;3 mai"
+}
+
+test "words that don't meet aren't merged" {
+  template = each(
+    "Demandez à [Anne] de le dire",
+    "de « [Le Monde] »",
+    "de<br>[Le Havre]",
+    "de [Le-Mans]",
+    "[Rahul De] le sait",
+    "[Marie de Le] vient",
+  )
+
+  expect filled(template) == template.replace("[", "").replace("]", "")
+}
+
+test "a pronoun elides, but never merges" {
+  expect resolved([:fixed("de "), :pronoun("le"), :inserted(" voir")]) == "de le voir"
+  expect resolved([:fixed("à "), :pronoun("<b>les</b> aider")]) == "à <b>les</b> aider"
+  expect resolved([:fixed("de "), :pronoun("le"), :inserted(" aider")]) == "de l'aider"
+}
+
+test "a protected title never merges" {
+  expect resolved([:fixed("de "), :protected("<i>Les Misérables</i>")])
+    == "de <i>Les Misérables</i>"
+  expect resolved([:protected("Lettre à"), :fixed(" le dit")]) == "Lettre à le dit"
+}
+
+test "each piece keeps its mark, and a merged word is in its first word's piece" {
+  pieces: List<Piece> = [
+    :fixed("de "),
+    :inserted("Le Mans"),
+    :fixed(" à "),
+    :inserted("lequel"),
+    :protected(" X"),
+  ]
+  expect elision.resolve_pieces(pieces, french.rules())
+    == [:fixed("du "), :inserted("Mans"), :fixed(" auquel"), :inserted(""), :protected(" X")]
+}

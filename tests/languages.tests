@@ -1,0 +1,35 @@
+// The same engine with other languages' rules.
+import elision { Elision, Merge, Rules }
+
+fn after(template: Str, value: Str, rules: Rules) -> Text {
+  elision.resolve([:fixed(template), :inserted(value)], rules)
+}
+
+test "Italian merges a preposition with an elided article" {
+  rules = Rules.new(vowels: "aeiouh", elisions: [Elision { word: "lo", becomes: "l’" }], merges: [
+    Merge { first: "di", second: "lo", becomes: "dello" },
+    Merge { first: "di", second: "l'", becomes: "dell’" },
+  ])
+
+  expect after("di ", "lo studente", rules) == "dello studente"
+  expect after("di ", "<b>lo amico</b>", rules) == "dell’<b>amico</b>"
+  expect after("Di ", "<b>l'amico</b>", rules) == "Dell’<b>amico</b>"
+}
+
+test "Catalan's articles start with a vowel, so they block the preposition's elision" {
+  rules = Rules.new(
+    vowels: "aeiouh",
+    elisions: [Elision { word: "de", becomes: "d'" }, Elision { word: "el", becomes: "l'" }],
+    merges: [Merge { first: "de", second: "el", becomes: "del" }],
+    blocks_elision: ["el", "els"],
+  )
+
+  expect after("de ", "el pare", rules) == "del pare"
+  expect after("de ", "el home", rules) == "de l'home"
+  expect after("de ", "Andorra", rules) == "d'Andorra"
+}
+
+test "Portuguese only merges" {
+  rules = Rules.new(merges: [Merge { first: "a", second: "a", becomes: "à" }])
+  expect after("A ", "a escola", rules) == "À escola"
+}
