@@ -1,0 +1,101 @@
+// Compares the package with a plain version of its rules, on sentences of a few French words.
+import elision { Piece }
+import ../demo/french
+
+type Kind = fixed | inserted | pronoun | protected
+
+data Token { word: Text, kind: Kind, piece: Int }
+
+const vocabulary: List<Text> = ["de", "à", "le", "les", "des", "que", "ami", "hibou", "chat"]
+
+fn is_at_edge(tokens: [Token], at: Int) -> Bool {
+  starts = if at == 0 { tokens[0].kind != :fixed } else { tokens[at - 1].piece != tokens[at].piece }
+  starts or at + 1 < tokens.size and tokens[at + 1].piece != tokens[at].piece
+}
+
+table short_form(word: Str) -> Str? {
+  "de"  => "d'"
+  "le"  => "l'"
+  "que" => "qu'"
+  else  => none
+}
+
+table contraction(pair: Str) -> Str? {
+  "de le"  => "du"
+  "de les" => "des"
+  "de des" => "de"
+  "à le"   => "au"
+  "à les"  => "aux"
+  else     => none
+}
+
+fn elide_all(edit tokens: List<Token>) {
+  for at in 0..tokens.size - 1 {
+    is_before_vowel = tokens[at + 1].word is "à" | "au" | "aux" | "ami"
+    if is_before_vowel and is_at_edge(tokens, at) and tokens[at].kind != :protected {
+      if short_form(tokens[at].word) is some(form) { tokens[at].word = form }
+    }
+  }
+}
+
+fn merge_last(edit tokens: List<Token>) -> Bool {
+  for at in reverse 1..tokens.size {
+    is_unmarked = tokens[at - 1..=at].all(token => token.kind is :fixed | :inserted)
+    if is_unmarked
+        and is_at_edge(tokens, at)
+        and contraction("{tokens[at - 1].word} {tokens[at].word}") is some(form) {
+      tokens[at - 1].word = form
+      tokens.remove(at)
+      return true
+    }
+  }
+
+  false
+}
+
+// Every elision in the sentence is settled before each merge.
+fn expected_text(given: [Token]) -> Text {
+  var tokens = copy given
+  elide_all(edit tokens)
+  while merge_last(edit tokens) { elide_all(edit tokens) }
+  tokens.map(token => "{token.word} ").join("").replace("' ", "'")
+}
+
+fn piece(kind: Kind, text: Str) -> Piece {
+  match kind {
+    :fixed => :fixed(text)
+    :inserted => :inserted(text)
+    :pronoun => :pronoun(text)
+    :protected => :protected(text)
+  }
+}
+
+// Each step is a word, and the kind of piece that starts there, if one does.
+fn expect_agreement(steps: [(Text, Kind?)], rules: elision.Rules) {
+  var tokens = List<Token>(), parts: List<(Kind, Text)> = [(:fixed, "")]
+  for (word, new_kind) in steps {
+    if new_kind is some(kind) { parts.push((kind, "")) }
+    last = parts.size - 1
+    parts[last].1.add("{word} ")
+    tokens.push(Token { word, kind: parts[last].0, piece: last })
+  }
+
+  expect elision.resolve(parts.map(((kind, text)) => piece(kind, text)), rules)
+    == expected_text(tokens)
+}
+
+test "every sentence of three words agrees with the model" {
+  rules = french.rules()
+  starts: List<Kind?> = [none, :fixed, :inserted, :pronoun, :protected]
+  steps = vocabulary.flat_map(word => starts.map(start => (word, start)))
+  for a in steps {
+    for b in steps {
+      for c in steps { expect_agreement([a, b, c], rules) }
+    }
+  }
+}
+
+test "longer sentences agree with the model" (picks: List<(u8, Kind?)>) {
+  steps = picks.map(((pick, start)) => (vocabulary[Int(pick) % vocabulary.size], start))
+  expect_agreement(steps, french.rules())
+}
