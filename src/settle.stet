@@ -6,9 +6,20 @@ import ./spelling
 // Works from the last word to the first. A word has had its chance to elide by the time that the
 // one before it could merge with it, so "de le ami" becomes "de l'ami" and not "du ami".
 pub fn settle(words: [Word], rules: Rules) -> List<Word> {
+  // No meeting point is missed, and a second pass changes nothing.
+  claim is_settled(result, rules)
+  claim if is_settled(words, rules) { result == words }
+
   // `done` is in reverse, so the two lists' last words are neighbors.
   var pending = copy words, done = List<Word>()
   while pending.pop() is some(word) {
+    invariant every i in 1..done.size { is_settled_pair(done[i], done[i - 1], rules) }
+    invariant if is_settled(words, rules) {
+      pending.size + done.size == words.size
+        and (every i in 0..pending.size { pending[i] == words[i] })
+        and every i in 0..done.size { done[i] == words[words.size - 1 - i] }
+    }
+
     next = done.last() else {
       done.push(word)
       continue
@@ -18,18 +29,22 @@ pub fn settle(words: [Word], rules: Rules) -> List<Word> {
       pending.push(respelled(word, form, next))
     } else if merger(word, next, rules) is some(form) {
       _ = done.pop()
+      after = done.pop()
+
+      // Elision is settled before merging: neither of the two words could still elide.
+      prove elision(word, next, rules) is none
+      prove if after is some(neighbor) { elision(next, neighbor, rules) is none }
 
       // The merged word has a new neighbor, which may now start its piece, so both go round again.
-      after = done.pop()
-        .map(after => Word { ..after, starts_piece: after.starts_piece or next.starts_piece })
+      is_seam = after is some(neighbor) and (neighbor.starts_piece or next.starts_piece)
       pending.push(Word {
         ..respelled(word, form, next),
         gap: next.gap,
-        ends_piece: after?.starts_piece else false,
+        ends_piece: is_seam,
         to: next.to,
       })
 
-      if after is some(neighbor) { pending.push(neighbor) }
+      if after is some(neighbor) { pending.push(Word { ..neighbor, starts_piece: is_seam }) }
     } else {
       done.push(word)
     }
@@ -37,6 +52,14 @@ pub fn settle(words: [Word], rules: Rules) -> List<Word> {
 
   done.reverse()
   done
+}
+
+pub spec fn is_settled(words: [Word], rules: Rules) -> Bool {
+  every i in 1..words.size { is_settled_pair(words[i - 1], words[i], rules) }
+}
+
+spec fn is_settled_pair(word: Word, next: Word, rules: Rules) -> Bool {
+  elision(word, next, rules) is none and merger(word, next, rules) is none
 }
 
 fn elision(word: Word, next: Word, rules: Rules) -> Form? {
