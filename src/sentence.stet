@@ -70,6 +70,8 @@ pub data Sentence {
 
 // The pieces are joined first, since a tag or a word can run through several of them.
 pub fn read(pieces: [Piece]) -> Sentence {
+  claim every i, word in result.words { word.from == i and word.to == i + 1 }
+
   var source = "", piece_ends = List<Size>()
   for piece in pieces {
     source.add(piece.text())

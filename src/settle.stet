@@ -10,6 +10,12 @@ pub fn settle(words: [Word], rules: Rules) -> List<Word> {
   claim is_settled(result, rules)
   claim if is_settled(words, rules) { result == words }
 
+  // No word is lost or moved, no marked word merges, and no protected word is respelled.
+  claim if is_as_read(words) { covers(result, words.size) }
+  claim if is_as_read(words) {
+    every word in result { respects_marks(word, words) }
+  }
+
   // `done` is in reverse, so the two lists' last words are neighbors.
   var pending = copy words, done = List<Word>()
   while pending.pop() is some(word) {
@@ -18,6 +24,20 @@ pub fn settle(words: [Word], rules: Rules) -> List<Word> {
       pending.size + done.size == words.size
         and (every i in 0..pending.size { pending[i] == words[i] })
         and every i in 0..done.size { done[i] == words[words.size - 1 - i] }
+    }
+
+    invariant if is_as_read(words) {
+      covers(pending, done.last()?.from else words.size)
+        and (done.is_empty() or done[0].to == words.size)
+        and every i in 1..done.size { done[i].to == done[i - 1].from }
+    }
+
+    invariant if is_as_read(words) {
+      every each in pending { respects_marks(each, words) }
+    }
+
+    invariant if is_as_read(words) {
+      every each in done { respects_marks(each, words) }
     }
 
     next = done.last() else {
@@ -60,6 +80,26 @@ pub spec fn is_settled(words: [Word], rules: Rules) -> Bool {
 
 spec fn is_settled_pair(word: Word, next: Word, rules: Rules) -> Bool {
   elision(word, next, rules) is none and merger(word, next, rules) is none
+}
+
+pub spec fn is_as_read(words: [Word]) -> Bool {
+  every i, word in words { word.from == i and word.to == i + 1 }
+}
+
+// The words stand for the first `count` that were read, each once and in order.
+pub spec fn covers(words: [Word], count: Int) -> Bool {
+  if words.is_empty() { return count == 0 }
+  words[0].from == 0
+    and words[words.size - 1].to == count
+    and every i in 1..words.size { words[i - 1].to == words[i].from }
+}
+
+pub spec fn respects_marks(word: Word, read: [Word]) -> Bool {
+  word.from < word.to <= read.size
+    and word.role == read[word.from].role
+    and (word.role is not :protected or word.text == read[word.from].text)
+    and (word.to == word.from + 1
+      or every i in word.from..word.to { read[i].role is :fixed | :inserted })
 }
 
 fn elision(word: Word, next: Word, rules: Rules) -> Form? {
