@@ -47,6 +47,12 @@ pub type Rules {
   blocks_elision: List<Pattern>,
   allows_elision: List<Pattern>,
 }
+  // Nothing elides twice.
+  claim every rule in @elisions { not @has_elision(rule.becomes.key) }
+
+internal spec fn Rules.has_elision(self, key: Str) -> Bool {
+  any rule in @elisions { rule.key == key }
+}
 
 // Checks a language's rules. Where several fit the same words, the first one listed applies.
 //
@@ -124,6 +130,11 @@ fn parse_patterns(texts: [Text]) -> List<Pattern> {
 
 // What a word becomes before the next one, or none if it doesn't elide there.
 internal fn Rules.elided(self, key: Str, next_key: Str) -> Form? {
+  claim if result is some(form) { @has_elision(key) and not @has_elision(form.key) }
+
+  // Nothing elides before a word that's listed in full as blocking, whatever else is listed.
+  claim if @blocks_elision.any(entry => entry.is_exactly(next_key)) { result is none }
+
   rule = try @elisions.first_where(rule => rule.key == key and @applies_before(rule, next_key))
   rule.becomes
 }

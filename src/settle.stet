@@ -16,9 +16,17 @@ pub fn settle(words: [Word], rules: Rules) -> List<Word> {
     every word in result { respects_marks(word, words) }
   }
 
+  // It ends whatever the rules are, even if one rule's result is another's input.
+  claim terminates
+
   // `done` is in reverse, so the two lists' last words are neighbors.
   var pending = copy words, done = List<Word>()
   while pending.pop() is some(word) {
+    decreases (
+      pending.size + done.size,
+      pending.size,
+      Int(pending.last() is some(top) and rules.has_elision(top.key)),
+    )
     invariant every i in 1..done.size { is_settled_pair(done[i], done[i - 1], rules) }
     invariant if is_settled(words, rules) {
       pending.size + done.size == words.size
