@@ -13,3 +13,18 @@
 4. My tags all come back, unchanged and in order, so balanced tags stay balanced.
 5. A second pass changes nothing.
 6. No meeting point is missed, and nothing else is touched: only the small words that my rules name, and the spaces after them.
+
+## Other rules
+- A capitalized word that isn't the first of its inserted value is taken as part of a name, and never changes. So "{Jack Ma} a écrit" doesn't become "Jack Mon a écrit".
+- A word that's only partly inside a pronoun or a protected piece never changes.
+- The first word of a sentence is at a meeting point unless its piece is fixed.
+- An empty value is skipped, so the words on either side of it meet.
+- A hyphenated word, an address and a hashtag are each one word, so nothing changes in "prends-le" or "example.de". An exception also matches the first part of such a word, as "haute" does in "Haute-Savoie".
+- A whole word beats a `*` entry of the same length, and a tie between the two lists of exceptions blocks elision.
+- Straight and curly apostrophes match each other. A new word has the one that its rule was written with.
+- A merged word stands where its first word was, and may then elide or merge again. Tags that held only the second word are kept, empty.
+- A merged word takes its first word's capitals. After a lone capital, as in "À LE", it's all capitals if the second word was.
+- Words don't merge across a quotation mark, since "de « Le Monde »" quotes the name as it is.
+- A single newline is a space. Invisible characters, such as soft hyphens and direction marks, are skipped and kept.
+- Attributes, comments, scripts and style sheets are never changed, even if a value is inserted there.
+- A character reference is only understood with its semicolon.

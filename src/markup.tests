@@ -20,6 +20,7 @@ test seen {
   "1 < 2 <3 <> 4"                     => "1 < 2 <3 <> 4"
   "a<b class="                        => "a"
   "&Eacute;&#39;&nbsp;&lt;b&gt;"      => "É'\u{a0}<b>"
+  "&fjlig;"                           => "&fjlig;"
   "R&D &eacute &nosuch; &"            => "R&D &eacute &nosuch; &"
   "\u{2068}a\u{ad}b&shy;c\u{2069}"    => "abc"
 }
