@@ -50,6 +50,10 @@ pub type Rules {
   // Nothing elides twice.
   claim every rule in @elisions { not @has_elision(rule.becomes.key) }
 
+internal spec fn Rules.lists_as_blocking(self, key: Str) -> Bool {
+  @blocks_elision.any(entry => entry.is_exactly(key))
+}
+
 internal spec fn Rules.has_elision(self, key: Str) -> Bool {
   any rule in @elisions { rule.key == key }
 }
@@ -133,7 +137,7 @@ internal fn Rules.elided(self, key: Str, next_key: Str) -> Form? {
   claim if result is some(form) { @has_elision(key) and not @has_elision(form.key) }
 
   // Nothing elides before a word that's listed in full as blocking, whatever else is listed.
-  claim if @blocks_elision.any(entry => entry.is_exactly(next_key)) { result is none }
+  claim if @lists_as_blocking(next_key) { result is none }
 
   rule = try @elisions.first_where(rule => rule.key == key and @applies_before(rule, next_key))
   rule.becomes

@@ -61,7 +61,7 @@ pub fn settle(words: [Word], rules: Rules) -> List<Word> {
 
       // Elision is settled before merging: neither of the two words could still elide.
       prove elision(word, next, rules) is none
-      prove if after is some(neighbor) { elision(next, neighbor, rules) is none }
+        and not (after is some(neighbor) and elision(next, neighbor, rules) is not none)
 
       // The merged word has a new neighbor, which may now start its piece, so both go round again.
       is_seam = after is some(neighbor) and (neighbor.starts_piece or next.starts_piece)
@@ -111,6 +111,8 @@ pub spec fn respects_marks(word: Word, read: [Word]) -> Bool {
 }
 
 fn elision(word: Word, next: Word, rules: Rules) -> Form? {
+  claim if rules.lists_as_blocking(next.key) { result is none }
+
   if not is_at_edge(word) or is_kept(word) or word.gap is :barrier { return none }
   rules.elided(word.key, next.key)
 }
