@@ -17,12 +17,19 @@ test seen {
   "a<script>de <b> le</script>b"      => "a|b"
   "a<style>de le</style>b"            => "a|b"
   "a<0>b</0><12>c</>d<1/>e"           => "abcd|e"
+  "a<1234567890>b"                    => "ab"
   "1 < 2 <3 <> 4"                     => "1 < 2 <3 <> 4"
   "a<b class="                        => "a"
   "&Eacute;&#39;&nbsp;&lt;b&gt;"      => "É'\u{a0}<b>"
   "&fjlig;"                           => "&fjlig;"
   "R&D &eacute &nosuch; &"            => "R&D &eacute &nosuch; &"
   "\u{2068}a\u{ad}b&shy;c\u{2069}"    => "abc"
+}
+
+test "words don't meet across something that isn't text" {
+  name =
+    each("img", "input", "svg", "math", "canvas", "video", "audio", "iframe", "embed", "object")
+  expect seen("a<{name}></{name}>b") == "a|b"
 }
 
 test "a glyph knows the bytes that spell it" {

@@ -26,6 +26,7 @@ test elided {
   "si", "il"            => "s'"
   "si", "elle"          => "si"
   "si", "illustre"      => "si"
+  "si", "Yves"          => "si"
   "ce", "est"           => "c'"
   "ce", "ami"           => "cet"
 }
@@ -40,6 +41,17 @@ test "the closer exception decides, and a tie blocks" {
   expect elided("de", "héros") == "de" and elided("de", "héroïne") == "d'"
   expect elided("de", "onze") == "de"
   expect elided("de", "hyène") == "de"
+}
+
+test "the order of the exceptions doesn't matter" {
+  de = Elision { word: "de", becomes: "d'" }
+  entries: List<Text> = ["h*", "hibou"]
+  rules = Rules.new("h", [de], [], each(entries, entries.reversed()), ["hi*"])
+  expect rules.elided("de", "hibou") is none and rules.elided("de", "hiver") is not none
+}
+
+test "a vowel may be listed as a capital" {
+  expect Rules.new("A", [Elision { word: "de", becomes: "d'" }]).elided("de", "ami") is not none
 }
 
 test "a blocking word also blocks a rule that names it" {
@@ -72,6 +84,12 @@ test "two words merge only in the order that the rule gives" {
   rules = Rules.new(merges: [Merge { first: "À", second: "le", becomes: "au" }])
   expect rules.merged("à", "le")?.text == "au"
   expect rules.merged("le", "à") is none and rules.merged("a", "le") is none
+}
+
+test "of two merges that fit, the first one listed applies" {
+  du = Merge { first: "de", second: "le", becomes: "du" }
+  rules = Rules.new(merges: [du, Merge { ..du, becomes: "del" }])
+  expect rules.merged("de", "le")?.text == "du"
 }
 
 fn merge_rules(first: Str, second: Str, becomes: Str) -> Rules {

@@ -5,6 +5,7 @@ test key_of {
   "L’"       => "l'"
   "lʼ"       => "l'"
   "Œuvre"    => "œuvre"
+  "Straße"   => "strasse"
 }
 
 test with_capitals_of {
@@ -16,6 +17,8 @@ test with_capitals_of {
   "au", "À", "LE"        => "AU"
   "au", "A\u{300}", "le" => "Au"
   "às", "A", "as"        => "Às"
+  "às", "A", "A"         => "Às"
+  "ǆa", "Da", "le"       => "ǅa"
 }
 
 test "every style of apostrophe ends a word, and none is a letter" {
@@ -28,6 +31,7 @@ test is_one_word {
   "à"      => true
   "dell’"  => true
   "într-o" => true
+  "का"     => true
   ""       => false
   "'"      => false
   "de l'"  => false

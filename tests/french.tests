@@ -44,6 +44,7 @@ test "a listed word blocks elision" {
 
 test "an elided word keeps its capitals" {
   expect filled("De [Orléans] à Paris") == "D'Orléans à Paris"
+  expect filled("Oui. De [Orléans]") == "Oui. D'Orléans"
   expect filled("QUE [IL] VIENNE") == "QU'IL VIENNE"
 }
 
@@ -55,6 +56,18 @@ test "elision reaches across formatting" {
   expect filled("de&nb[sp;Anne]") == "d'Anne"
   expect filled("de <0>\u{2068}[Anne]\u{2069}</0>") == "d'<0>\u{2068}Anne\u{2069}</0>"
   expect filled("de «\u{a0}[Antigone]\u{a0}»") == "d'«\u{a0}Antigone\u{a0}»"
+}
+
+test "elision reaches past every opening quotation mark, and merging past none" {
+  mark = each("«", "‹", "“", "„", "\"", "&laquo;", "&lsaquo;", "&ldquo;", "&bdquo;", "&quot;")
+  expect filled("de {mark}[Antigone]") == "d'{mark}Antigone"
+  expect filled("de le {mark}[ami]") == "de l'{mark}ami"
+  expect filled("de {mark}[Le Monde]") == "de {mark}Le Monde"
+}
+
+test "nothing elides past a closing quotation mark" {
+  mark = each("»", "›", "”", "\"")
+  expect filled("de{mark} [Anne]") == "de{mark} Anne"
 }
 
 test "words that don't meet are left alone" {
@@ -108,6 +121,7 @@ test "a merged word meets its new neighbors" {
   expect filled("jusqu'à [Le Havre]") == "jusqu'au Havre"
   expect filled("beaucoup de [des amis]") == "beaucoup d'amis"
   expect filled("beaucoup de [des chats]") == "beaucoup de chats"
+  expect filled("beaucoup de [des]<br>[amis]") == "beaucoup de<br>amis"
 }
 
 test "a merged word takes the capitals of the first" {
@@ -120,7 +134,10 @@ test "merging reaches across formatting, and leaves one space outside it" {
   expect filled(`à <a href="/le">[Le Havre]</a>`) == `au <a href="/le">Havre</a>`
   expect filled("<b>de [le]</b> chat") == "<b>du</b> chat"
   expect filled("de <b>[le]</b> chat") == "du<b></b> chat"
+  expect filled("de [<b>le</b> chat]") == "du<b></b> chat"
+  expect filled("de <b>[le <br> chat]</b>") == "du <b><br> chat</b>"
   expect filled("à le&nbsp;[3 mai]") == "au&nbsp;3 mai"
+  expect filled("à le \n[chat]") == "au \nchat"
 }
 
 test "words that don't meet aren't merged" {
@@ -155,7 +172,14 @@ test "each piece keeps its mark, and a merged word is in its first word's piece"
     :fixed(" à "),
     :inserted("lequel"),
     :protected(" X"),
+    :pronoun(" le"),
   ]
-  expect elision.resolve_pieces(pieces, french.rules())
-    == [:fixed("du "), :inserted("Mans"), :fixed(" auquel"), :inserted(""), :protected(" X")]
+  expect elision.resolve_pieces(pieces, french.rules()) == [
+    :fixed("du "),
+    :inserted("Mans"),
+    :fixed(" auquel"),
+    :inserted(""),
+    :protected(" X"),
+    :pronoun(" le"),
+  ]
 }

@@ -14,6 +14,7 @@ test "Italian merges a preposition with an elided article" {
   expect after("di ", "lo studente", rules) == "dello studente"
   expect after("di ", "<b>lo amico</b>", rules) == "dell’<b>amico</b>"
   expect after("Di ", "<b>l'amico</b>", rules) == "Dell’<b>amico</b>"
+  expect after("di ", "l' amico", rules) == "dell’ amico"
 }
 
 test "Catalan's articles start with a vowel, so they block the preposition's elision" {
