@@ -3,6 +3,7 @@
 import elision { Elision, Merge, Piece, Rules }
 import html
 import random
+import unicode
 import ../demo/french
 
 const words: List<Text> = [
@@ -20,10 +21,16 @@ const clutter: List<Text> = [
   "<br>",
   "<0>",
   "</0>",
+  "<19>",
+  "</19>",
+  "<2/>",
+  "</>",
   `<a title="de ami">`,
   "<!-- à le -->",
   "<script>",
   "</script>",
+  "<style>de ",
+  "</style>",
   "<title>",
   "<",
   "</",
@@ -101,15 +108,50 @@ fn tangled_rules(edit rng: random.Rng) -> Rules {
 
 fn joined(pieces: [Piece]) -> Text { pieces.map(piece => piece.text()).join("") }
 
-// Each tag and comment that a browser would find, as it's written.
-fn tags_in(source: Str) -> List<Text> {
-  var tags = List<Text>(), tokens = html.tokenizer(source), start = 0
+// All that a reader doesn't see, in order and as it's written: each tag and comment that a browser
+// would find, the code in scripts and style sheets, numbered tags, and invisible characters.
+fn markup_in(source: Str) -> List<Text> {
+  var found = List<Text>(), tokens = html.tokenizer(source), start = 0, is_code = false
   while tokens.next() is some(token) {
-    if token is not :text(_) { tags.push(source[start..tokens.position]) }
+    written = source[start..tokens.position]
+    if token is :text(_) and not is_code {
+      found.append(markup_in_text(written))
+    } else {
+      found.append(markup_in_tag(written))
+    }
+
+    is_code = token is :start(tag) and tag.name is "script" | "style"
     start = tokens.position
   }
 
-  tags
+  found + markup_in_tag(source[start..])  // This is a tag that never ends, if it's anything.
+}
+
+// The tokenizer skips </>, so that comes at the start of whatever follows it.
+fn markup_in_tag(written: Str) -> List<Text> {
+  rest = written.strip_prefix("</>") else return [written]
+  ["</>"] + markup_in_tag(rest)
+}
+
+fn markup_in_text(text: Str) -> List<Text> {
+  var found = List<Text>(), rest = text
+  while rest.next_char() is some(char) {
+    if unicode.is_default_ignorable(char) { found.push("{char}") }
+    if char == '<' and rest.cut('>') is (name, some(_)) and name.trim_chars(tag_number).is_empty() {
+      found.push("<{name}>")
+    }
+  }
+
+  found
+}
+
+const tag_number = ascii_set("/0123456789")
+
+test markup_in {
+  "<0>a<b>b</b><19></19></0><2/>" => ["<0>", "<b>", "</b>", "<19>", "</19>", "</0>", "<2/>", ""]
+  "<title><0>a</0></>\u{2068}"    => ["<title>", "<0>", "</0>", "</>", "\u{2068}", ""]
+  "</><b></>"                     => ["</>", "<b>", "</>", ""]
+  "<style>de le</style>a<b c"     => ["<style>", "de le", "</style>", "<b c"]
 }
 
 fn without_spaces(text: Str) -> Text {
@@ -122,8 +164,7 @@ fn expect_rules_hold(pieces: [Piece], rules: Rules) -> Bool {
   text = joined(once)
   expect elision.resolve_pieces(once, rules) == once
   expect elision.resolve([:fixed(text)], rules) == text
-  expect tags_in(text) == tags_in(joined(pieces))
-  expect text.count("<0>") == joined(pieces).count("<0>")
+  expect markup_in(text) == markup_in(joined(pieces))
   for index, piece in pieces {
     // A piece can hold part of a character reference, which isn't a word of its own.
     if piece is :protected(title) and not joined(pieces).has('&') {
