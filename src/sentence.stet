@@ -86,9 +86,9 @@ pub fn read(pieces: [Piece]) -> Sentence {
 }
 
 // The index of the piece that a glyph starts in.
-pub fn Sentence.piece_of(self, glyph: Size) -> Size {
-  @piece_ends.partition_point(end => end <= @glyphs[glyph].start)
-}
+pub fn Sentence.piece_of(self, glyph: Size) -> Size { @piece_at(@glyphs[glyph].start) }
+
+fn Sentence.piece_at(self, byte: Size) -> Size { @piece_ends.partition_point(end => end <= byte) }
 
 fn Sentence.word_at(self, index: Size, pieces: [Piece]) -> Word {
   place = @places[index]
@@ -114,13 +114,12 @@ fn Sentence.word_at(self, index: Size, pieces: [Piece]) -> Word {
 }
 
 // A word that's only partly in a marked piece is protected, since respelling it would lose the
-// mark.
+// mark. That part may be less than a glyph, as when a piece starts inside "&agrave;".
 fn Sentence.role_at(self, place: Place, pieces: [Piece]) -> Role {
   first = @piece_of(place.start)
-  for glyph in place.start + 1..place.end {
-    piece = @piece_of(glyph)
-    if piece != first and (is_marked(pieces[first]) or is_marked(pieces[piece])) {
-      return :protected
+  for glyph in @glyphs[place.start..place.end] {
+    for byte in max(glyph.start, @piece_ends[first])..glyph.end {
+      if is_marked(pieces[first]) or is_marked(pieces[@piece_at(byte)]) { return :protected }
     }
   }
 

@@ -44,6 +44,7 @@ test edges {
   [:fixed("près de "), :inserted("le vieux port"), :fixed(".")] => "près de] [le vieux port] [."
   [:inserted("le ami")]                                         => "[le ami"
   [:fixed("de "), :inserted(""), :fixed(" Anne")]               => "de] [Anne"
+  [:fixed("de &agra"), :inserted("ve; le")]                     => "de à] [le"
   [:fixed("de le"), :inserted("s"), :fixed(" amis")]            => "de les] [amis"
   [:fixed(`de <a href="`), :inserted("/le"), :fixed(`">Anne</a>`)] => "de] [Anne"
 }
@@ -58,4 +59,5 @@ test "a word that's only partly marked is protected" {
   expect read([:fixed("l"), :pronoun("e")]).words[0].role == :protected
   expect read([:pronoun("le"), :inserted("s")]).words[0].role == :protected
   expect read([:fixed("le"), :inserted("s")]).words[0].role == :fixed
+  expect read([:fixed("l"), :protected(""), :fixed("e")]).words[0].role == :fixed
 }

@@ -183,3 +183,14 @@ test "each piece keeps its mark, and a merged word is in its first word's piece"
     :pronoun(" le"),
   ]
 }
+
+test "a word doesn't change if a marked piece holds part of one of its character references" {
+  pieces: List<Piece> = each(
+    [:fixed("&agra"), :protected("ve;"), :fixed(" le chat")],
+    [:fixed("&agra"), :pronoun("ve;"), :fixed(" le chat")],
+    [:fixed("&ag"), :protected("ra"), :fixed("ve; "), :inserted("le chat")],
+    [:pronoun("l&#10"), :fixed("1; ami")],
+  )
+
+  expect elision.resolve_pieces(pieces, french.rules()) == pieces
+}

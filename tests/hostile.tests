@@ -5,10 +5,11 @@ import html
 import random
 import unicode
 import ../demo/french
+import ../src/markup
 
 const words: List<Text> = [
   "de", "De", "à", "À", "le", "LE", "Le", "les", "des", "lequel", "ce", "que", "ami", "Été",
-  "hibou", "l'", "a", "b",
+  "hibou", "l'", "a", "b", "&agrave;", "l&#101;",
 ]
 
 const spaces: List<Text> = [" ", " ", " ", " ", " ", " ", " ", "", "\n", "&nbsp;", "\u{a0}", " \n "]
@@ -154,8 +155,22 @@ test markup_in {
   "<style>de le</style>a<b c"     => ["<style>", "de le", "</style>", "<b c"]
 }
 
-fn without_spaces(text: Str) -> Text {
-  text.replace(" ", "").replace("\n", "").replace("\u{a0}", "")
+// The bytes of each piece, less those that spell a space. A piece may hold just a part of one, such
+// as the end of "&nbsp;".
+fn without_spaces(pieces: [Piece]) -> List<List<u8>> {
+  spaces_seen = markup.glyphs_of(joined(pieces)).filter(glyph => glyph.char.is_space())
+  var texts = List<List<u8>>(), at = 0
+  for piece in pieces {
+    var kept = List<u8>()
+    for byte in piece.text().bytes {
+      if not spaces_seen.any(space => space.start <= at < space.end) { kept.push(byte) }
+      at += 1
+    }
+
+    texts.push(kept)
+  }
+
+  texts
 }
 
 // Returns whether the sentence changed.
@@ -165,10 +180,11 @@ fn expect_rules_hold(pieces: [Piece], rules: Rules) -> Bool {
   expect elision.resolve_pieces(once, rules) == once
   expect elision.resolve([:fixed(text)], rules) == text
   expect markup_in(text) == markup_in(joined(pieces))
+
+  (before, after) = (without_spaces(pieces), without_spaces(once))
   for index, piece in pieces {
-    // A piece can hold part of a character reference, which isn't a word of its own.
-    if piece is :protected(title) and not joined(pieces).has('&') {
-      expect once[index] is :protected(kept) and without_spaces(kept) == without_spaces(title)
+    if piece is :protected(_) {
+      expect once[index] is :protected(_) and after[index] == before[index]
     }
   }
 
