@@ -6,6 +6,7 @@ import random
 import unicode
 import ../demo/french
 import ../src/markup
+import ./changes { Language, french_language }
 
 const words: List<Text> = [
   "de", "De", "à", "À", "le", "LE", "Le", "les", "des", "lequel", "ce", "que", "ami", "Été",
@@ -80,7 +81,7 @@ fn marked(edit rng: random.Rng, take text: Text) -> Piece {
 }
 
 // One rule's result is often another's input here.
-fn tangled_rules(edit rng: random.Rng) -> Rules {
+fn tangled_language(edit rng: random.Rng) -> Language {
   full: List<Text> = ["de", "à", "le", "a", "b"]
   var elisions = List<Elision>(), merges = List<Merge>()
   for _ in 0..3 {
@@ -104,7 +105,7 @@ fn tangled_rules(edit rng: random.Rng) -> Rules {
     })
   }
 
-  Rules.new("aeh", elisions, merges, ["hibou"])
+  Language { elisions, merges }
 }
 
 fn joined(pieces: [Piece]) -> Text { pieces.map(piece => piece.text()).join("") }
@@ -174,12 +175,13 @@ fn without_spaces(pieces: [Piece]) -> List<List<u8>> {
 }
 
 // Returns whether the sentence changed.
-fn expect_rules_hold(pieces: [Piece], rules: Rules) -> Bool {
+fn expect_rules_hold(pieces: [Piece], rules: Rules, language: Language) -> Bool {
   once = elision.resolve_pieces(pieces, rules)
   text = joined(once)
   expect elision.resolve_pieces(once, rules) == once
   expect elision.resolve([:fixed(text)], rules) == text
   expect markup_in(text) == markup_in(joined(pieces))
+  expect changes.is_allowed(pieces, once, language)
 
   (before, after) = (without_spaces(pieces), without_spaces(once))
   for index, piece in pieces {
@@ -191,11 +193,13 @@ fn expect_rules_hold(pieces: [Piece], rules: Rules) -> Bool {
   once != pieces
 }
 
-test "tags and titles are intact, and a second pass changes nothing" (seed: u32) {
+test "only small words change, marks are respected, and a second pass changes nothing" (seed: u32) {
   var rng = random.new(seed), changed = 0
-  for rules in [french.rules(), tangled_rules(edit rng)] {
+  tangled = tangled_language(edit rng)
+  tangled_rules = Rules.new("aeh", tangled.elisions, tangled.merges, ["hibou"])
+  for (rules, language) in [(french.rules(), french_language), (tangled_rules, tangled)] {
     for _ in 0..200 {
-      if expect_rules_hold(jumble(edit rng), rules) { changed += 1 }
+      if expect_rules_hold(jumble(edit rng), rules, language) { changed += 1 }
     }
   }
 
@@ -203,7 +207,7 @@ test "tags and titles are intact, and a second pass changes nothing" (seed: u32)
 }
 
 test "the same holds for any pieces at all" (pieces: List<Piece>) {
-  _ = expect_rules_hold(pieces, french.rules())
+  _ = expect_rules_hold(pieces, french.rules(), french_language)
 }
 
 test "a new spelling can't complete a tag or a character reference" {
