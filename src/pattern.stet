@@ -11,8 +11,18 @@ pub fn parse(text: Str) -> Pattern? {
 
 pub spec fn Pattern.is_exactly(self, word_key: Str) -> Bool { @key == word_key and not @is_prefix }
 
+// What `matches` has to answer. It's written separately, so that a slip can't change both.
+pub spec fn Pattern.covers(self, word_key: Str) -> Bool {
+  rest = word_key.strip_prefix(@key) else return false
+  @is_prefix or not (spelling.initial_of(rest) is some(char) and spelling.is_alphanumeric(char))
+}
+
+pub spec fn Pattern.fit(self) -> (Size, Bool) { (@key.size, not @is_prefix) }
+
 // A whole word also matches the first part of a compound, as "haute" does in "Haute-Savoie".
 pub fn Pattern.matches(self, word_key: Str) -> Bool {
+  claim result == @covers(word_key)
+
   var rest = word_key.strip_prefix(@key) else return false
   @is_prefix or not (rest.next_char() is some(char) and spelling.is_alphanumeric(char))
 }
@@ -20,6 +30,14 @@ pub fn Pattern.matches(self, word_key: Str) -> Bool {
 // How closely the best of the patterns fits a word, or none if none matches it. A longer pattern is
 // closer, and a whole word is closer than a prefix of the same length.
 pub fn closest_fit(patterns: [Pattern], word_key: Str) -> (Size, Bool)? {
+  claim every entry in patterns {
+    if entry.covers(word_key) { result is some(best) and best >= entry.fit() }
+  }
+
+  claim if result is some(best) {
+    any entry in patterns { entry.covers(word_key) and entry.fit() == best }
+  }
+
   // A word's own entry fits as closely as any could.
   claim if result is some((size, _)) { size <= word_key.size }
   claim if patterns.any(entry => entry.is_exactly(word_key)) {

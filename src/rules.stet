@@ -58,6 +58,65 @@ internal spec fn Rules.has_elision(self, key: Str) -> Bool {
   any rule in @elisions { rule.key == key }
 }
 
+// The next few functions say what the lists mean. They share no code with the lookups that are
+// proved against them, so that a slip can't change both.
+
+internal spec fn Rules.can_elide(self, key: Str, next_key: Str) -> Bool {
+  opaque
+  any rule in @elisions { @fits(rule, key, next_key) }
+}
+
+internal spec fn Rules.elides_to(self, key: Str, next_key: Str, form: Form) -> Bool {
+  opaque
+  any i, rule in @elisions {
+    rule.becomes == form
+      and @fits(rule, key, next_key)
+      and every earlier in 0..i { not @fits(@elisions[earlier], key, next_key) }
+  }
+}
+
+internal spec fn Rules.can_merge(self, first_key: Str, second_key: Str) -> Bool {
+  opaque
+  any rule in @merges { rule.joins(first_key, second_key) }
+}
+
+internal spec fn Rules.merges_to(self, first_key: Str, second_key: Str, form: Form) -> Bool {
+  opaque
+  any i, rule in @merges {
+    rule.becomes == form
+      and rule.joins(first_key, second_key)
+      and every earlier in 0..i { not @merges[earlier].joins(first_key, second_key) }
+  }
+}
+
+spec fn MergeRule.joins(self, first_key: Str, second_key: Str) -> Bool {
+  @first_key == first_key and @second_key == second_key
+}
+
+spec fn Rules.fits(self, rule: ElisionRule, key: Str, next_key: Str) -> Bool {
+  rule.key == key
+    and not @is_blocked(next_key)
+    and if rule.only_before.is_empty() {
+      @has_vowel_first(next_key) or any entry in @allows_elision { entry.covers(next_key) }
+    } else {
+      any entry in rule.only_before { entry.covers(next_key) }
+    }
+}
+
+spec fn Rules.is_blocked(self, key: Str) -> Bool {
+  any blocking in @blocks_elision {
+    blocking.covers(key) and not any allowing in @allows_elision {
+      allowing.covers(key) and allowing.fit() > blocking.fit()
+    }
+  }
+}
+
+spec fn Rules.has_vowel_first(self, key: Str) -> Bool {
+  initial = spelling.initial_of(key) else return false
+  unaccented = spelling.initial_of(unicode.nfd(key[..utf8_width(key[0])]))
+  @vowels.has(initial) or unaccented is some(letter) and @vowels.has(letter)
+}
+
 // Checks a language's rules. Where several fit the same words, the first one listed applies.
 //
 // `vowels` has the letters that words elide before, and each stands for its accented forms too.
@@ -134,6 +193,8 @@ fn parse_patterns(texts: [Text]) -> List<Pattern> {
 
 // What a word becomes before the next one, or none if it doesn't elide there.
 internal fn Rules.elided(self, key: Str, next_key: Str) -> Form? {
+  claim (result is not none) == @can_elide(key, next_key)
+  claim if result is some(form) { @elides_to(key, next_key, form) }
   claim if result is some(form) { @has_elision(key) and not @has_elision(form.key) }
 
   // Nothing elides before a word that's listed in full as blocking, whatever else is listed.
@@ -145,12 +206,17 @@ internal fn Rules.elided(self, key: Str, next_key: Str) -> Form? {
 
 // The word that replaces two neighbors, or none if they don't merge.
 internal fn Rules.merged(self, first_key: Str, second_key: Str) -> Form? {
+  claim (result is not none) == @can_merge(first_key, second_key)
+  claim if result is some(form) { @merges_to(first_key, second_key, form) }
+
   rule =
     try @merges.first_where(rule => rule.first_key == first_key and rule.second_key == second_key)
   rule.becomes
 }
 
 fn Rules.applies_before(self, rule: ElisionRule, next_key: Str) -> Bool {
+  claim result == @fits(rule, rule.key, next_key)
+
   if @blocks(next_key) { return false }
   if not rule.only_before.is_empty() { return rule.only_before.any(word => word.matches(next_key)) }
   @starts_with_vowel(next_key) or @allows_elision.any(word => word.matches(next_key))
@@ -158,14 +224,19 @@ fn Rules.applies_before(self, rule: ElisionRule, next_key: Str) -> Bool {
 
 // A tie blocks, since leaving a word alone is the smaller mistake.
 fn Rules.blocks(self, key: Str) -> Bool {
+  claim result == @is_blocked(key)
+
   blocking = pattern.closest_fit(@blocks_elision, key) else return false
   allowing = pattern.closest_fit(@allows_elision, key) else return true
   blocking >= allowing
 }
 
 fn Rules.starts_with_vowel(self, key: Str) -> Bool {
-  initial = key.first_chars(1)
-  [initial.char_list(), unicode.nfd(initial).char_list()].any(chars => {
-    chars.first() is some(letter) and @vowels.has(letter)
-  })
+  claim result == @has_vowel_first(key)
+
+  var rest = key
+  initial = rest.next_char() else return false
+  decomposed = unicode.nfd(key[..key.size - rest.size])
+  var parts: Str = decomposed
+  @vowels.has(initial) or parts.next_char() is some(unaccented) and @vowels.has(unaccented)
 }

@@ -1,4 +1,5 @@
 // Applies the rules to a sentence's words. Nothing here knows about markup.
+import unicode
 import ./rules { Form, Rules }
 import ./sentence { Word }
 import ./spelling
@@ -87,7 +88,32 @@ pub spec fn is_settled(words: [Word], rules: Rules) -> Bool {
 }
 
 spec fn is_settled_pair(word: Word, next: Word, rules: Rules) -> Bool {
-  elision(word, next, rules) is none and merger(word, next, rules) is none
+  not should_elide(word, next, rules) and not should_merge(word, next, rules)
+}
+
+// When the rules apply. These share no code with `elision` and `merger`, which are proved against
+// them.
+spec fn should_elide(word: Word, next: Word, rules: Rules) -> Bool {
+  (word.starts_piece or word.ends_piece)
+    and word.gap is :spaces | :quote
+    and (word.role is :pronoun or is_ordinary(word))
+    and rules.can_elide(word.key, next.key)
+}
+
+spec fn should_merge(word: Word, next: Word, rules: Rules) -> Bool {
+  (next.starts_piece or next.ends_piece)
+    and word.gap is :spaces
+    and is_ordinary(word)
+    and is_ordinary(next)
+    and rules.can_merge(word.key, next.key)
+}
+
+// It's neither marked nor part of a name.
+spec fn is_ordinary(word: Word) -> Bool {
+  word.role is :fixed
+    or word.role is :inserted
+      and (word.starts_piece
+        or not (spelling.initial_of(word.text) is some(initial) and unicode.is_upper(initial)))
 }
 
 pub spec fn is_as_read(words: [Word]) -> Bool {
@@ -111,6 +137,7 @@ pub spec fn respects_marks(word: Word, read: [Word]) -> Bool {
 }
 
 fn elision(word: Word, next: Word, rules: Rules) -> Form? {
+  claim (result is not none) == should_elide(word, next, rules)
   claim if rules.lists_as_blocking(next.key) { result is none }
 
   if not is_at_edge(word) or is_kept(word) or word.gap is :barrier { return none }
@@ -119,6 +146,8 @@ fn elision(word: Word, next: Word, rules: Rules) -> Form? {
 
 // It's `next` that has to be at an edge, so that "{name} de le voir" stays as its author wrote it.
 fn merger(word: Word, next: Word, rules: Rules) -> Form? {
+  claim (result is not none) == should_merge(word, next, rules)
+
   if not (is_at_edge(next) and can_merge(word) and can_merge(next) and word.gap is :spaces) {
     return none
   }

@@ -20,7 +20,14 @@ pub fn key_of(word: Str) -> Text {
   unicode.nfc(unicode.fold_full(unicode.nfd(word))).replace("’", "'").replace("ʼ", "'")
 }
 
+pub spec fn initial_of(word: [u8]) -> Char? {
+  if word.size == 0 or not utf8_whole(word, 0) { return none }
+  Char.of(try u32.of(utf8_point(word, 0)))
+}
+
 pub fn starts_with_capital(word: Str) -> Bool {
+  claim result == (initial_of(word) is some(first) and unicode.is_upper(first))
+
   var rest = word
   rest.next_char() is some(initial) and unicode.is_upper(initial)
 }
