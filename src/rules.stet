@@ -204,6 +204,12 @@ internal fn Rules.elided(self, key: Str, next_key: Str) -> Form? {
   rule.becomes
 }
 
+internal fn Rules.ever_elides(self, key: Str) -> Bool {
+  claim result == @has_elision(key)
+
+  @elisions.any(rule => rule.key == key)
+}
+
 // The word that replaces two neighbors, or none if they don't merge.
 internal fn Rules.merged(self, first_key: Str, second_key: Str) -> Form? {
   claim (result is not none) == @can_merge(first_key, second_key)

@@ -24,6 +24,7 @@ pub fn settle(words: [Word], rules: Rules) -> List<Word> {
   var pending = copy words, done = List<Word>()
   while pending.pop() is some(word) {
     decreases (
+      pending.count(each => not each.starts_piece) + done.count(each => not each.starts_piece),
       pending.size + done.size,
       pending.size,
       Int(pending.last() is some(top) and rules.has_elision(top.key)),
@@ -58,22 +59,40 @@ pub fn settle(words: [Word], rules: Rules) -> List<Word> {
       pending.push(respelled(word, form, next))
     } else if merger(word, next, rules) is some(form) {
       _ = done.pop()
-      after = done.pop()
 
       // Elision is settled before merging: neither of the two words could still elide.
-      prove elision(word, next, rules) is none
-        and not (after is some(neighbor) and elision(next, neighbor, rules) is not none)
+      prove not should_elide(word, next, rules)
+        and not (done.last() is some(neighbor) and should_elide(next, neighbor, rules))
 
-      // The merged word has a new neighbor, which may now start its piece, so both go round again.
-      is_seam = after is some(neighbor) and (neighbor.starts_piece or next.starts_piece)
-      pending.push(Word {
+      merged = Word {
         ..respelled(word, form, next),
         gap: next.gap,
-        ends_piece: is_seam,
+        ends_piece: not done.is_empty(),
         to: next.to,
-      })
+      }
 
-      if after is some(neighbor) { pending.push(Word { ..neighbor, starts_piece: is_seam }) }
+      after = done.pop() else {
+        pending.push(merged)
+        continue
+      }
+
+      // With `next` gone, the word after it starts its piece, so it may have to change in turn.
+      opener = Word { ..after, starts_piece: true }
+      if not (done.last() is some(beyond) and has_to_change(opener, beyond, rules)) {
+        pending.push(merged)
+        done.push(opener)
+        continue
+      }
+
+      // If that could alter whether `next` elides, the merge has to wait. It isn't undone
+      // otherwise, since a long chain of merges would then take quadratic time.
+      if rules.ever_elides(words[next.from].key) {
+        pending.append(taken_apart(merged, words))
+      } else {
+        pending.push(merged)
+      }
+
+      pending.push(opener)
     } else {
       done.push(word)
     }
@@ -155,6 +174,10 @@ fn merger(word: Word, next: Word, rules: Rules) -> Form? {
   rules.merged(word.key, next.key)
 }
 
+fn has_to_change(word: Word, next: Word, rules: Rules) -> Bool {
+  elision(word, next, rules) is not none or merger(word, next, rules) is not none
+}
+
 fn can_merge(word: Word) -> Bool { word.role is not :pronoun and not is_kept(word) }
 
 fn is_at_edge(word: Word) -> Bool { word.starts_piece or word.ends_piece }
@@ -167,4 +190,14 @@ fn is_kept(word: Word) -> Bool {
 
 fn respelled(word: Word, form: Form, next: Word) -> Word {
   Word { ..word, text: spelling.with_capitals_of(form.text, word.text, next.text), key: form.key }
+}
+
+// The words that were read for a merged one. They stay at a meeting point, now that they've met.
+fn taken_apart(merged: Word, read: [Word]) -> List<Word> {
+  claim result.count(each => not each.starts_piece) <= Int(not merged.starts_piece)
+
+  List.filled_by(merged.to - merged.from, at => Word {
+    ..read[merged.from + at],
+    starts_piece: at > 0 or merged.starts_piece,
+  })
 }

@@ -30,6 +30,11 @@ fn main() {
     [Piece.fixed("de ")] + repeated([:inserted("des ")]) + [Piece.fixed("amis")],
     "d'amis",
   )
+  check(
+    "a chain of merges that each start another",
+    [Piece.fixed("de "), :inserted("des De ")] + repeated([:inserted("les des De ")]),
+    "de De ",
+  )
   check("a long word", [Piece.fixed("de ")] + repeated([:inserted("é")]), "d'{"é".repeat(count)}")
   check(
     "many accents",

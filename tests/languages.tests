@@ -34,3 +34,26 @@ test "Portuguese only merges" {
   rules = Rules.new(merges: [Merge { first: "a", second: "a", becomes: "à" }])
   expect after("A ", "a escola", rules) == "À escola"
 }
+
+// No real language has these elisions, which change whether a word starts with a vowel.
+test "a word is settled against its neighbor's final spelling" {
+  rules = Rules.new(
+    vowels: "aeiouh",
+    elisions: [
+      Elision { word: "lo", becomes: "l'" },
+      Elision { word: "el", becomes: "hibou" },
+      Elision { word: "tu", becomes: "otto" },
+    ],
+    merges: [
+      Merge { first: "di", second: "lo", becomes: "dello" },
+      Merge { first: "di", second: "l'", becomes: "dell'" },
+      Merge { first: "di", second: "i", becomes: "di" },
+    ],
+    blocks_elision: ["hibou", "i"],
+  )
+
+  // Once "lo" has merged, the word after it starts its piece, and so it elides in turn.
+  expect after("di ", "lo el amico", rules) == "dello hibou amico"
+  expect after("di ", "lo tu amico", rules) == "dell'otto amico"
+  expect after("di ", "i i lo el amico", rules) == "dello hibou amico"
+}
