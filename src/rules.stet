@@ -38,12 +38,12 @@ pub RuleError is Shown {
 internal data Form { text: Text, key: Text }
 
 type ElisionRule { key: Text, becomes: Form, only_before: List<Pattern> }
-type MergeRule { first_key: Text, second_key: Text, becomes: Form }
+internal data MergeRule { first_key: Text, second_key: Text, becomes: Form }
 
 pub type Rules {
   vowels: List<Char>,
   elisions: List<ElisionRule>,
-  merges: List<MergeRule>,
+  internal readonly merges: List<MergeRule>,
   blocks_elision: List<Pattern>,
   allows_elision: List<Pattern>,
 }

@@ -1,5 +1,6 @@
 // Applies the rules to a sentence's words. Nothing here knows about markup.
 import unicode
+import ./outcome { is_justified, is_merged, keeps_its_place, key_after }
 import ./rules { Form, Rules }
 import ./sentence { Word }
 import ./spelling
@@ -15,6 +16,22 @@ pub fn settle(words: [Word], rules: Rules) -> List<Word> {
   claim if is_as_read(words) { covers(result, words.size) }
   claim if is_as_read(words) {
     every word in result { respects_marks(word, words) }
+  }
+
+  // Each word that comes out is one that the rules make, before the word that comes out after it.
+  claim if is_as_read(words) {
+    every i, word in result {
+      is_justified(word, key_after(word, result.get(i + 1)), words, rules)
+    }
+  }
+
+  // No meeting point is forgotten, and a merge makes a new one.
+  claim if is_as_read(words) {
+    every word in result { keeps_its_place(word, words) }
+  }
+
+  claim every i in 1..result.size {
+    if is_as_read(words) and is_merged(result[i - 1]) { result[i].starts_piece }
   }
 
   // It ends whatever the rules are, even if one rule's result is another's input.
@@ -43,11 +60,38 @@ pub fn settle(words: [Word], rules: Rules) -> List<Word> {
     }
 
     invariant if is_as_read(words) {
-      every each in pending { respects_marks(each, words) }
+      every each in pending { respects_marks(each, words) and keeps_its_place(each, words) }
     }
 
     invariant if is_as_read(words) {
-      every each in done { respects_marks(each, words) }
+      every each in done { respects_marks(each, words) and keeps_its_place(each, words) }
+    }
+
+    invariant if is_as_read(words) {
+      (every i in 1..pending.size {
+        if is_merged(pending[i - 1]) { pending[i].starts_piece }
+      })
+        and (every i in 1..done.size {
+          if is_merged(done[i]) { done[i - 1].starts_piece }
+        })
+        and if pending.last() is some(top) and is_merged(top) and done.last() is some(neighbor) {
+          neighbor.starts_piece
+        }
+    }
+
+    invariant if is_as_read(words) {
+      every i, each in done {
+        is_justified(each, key_after(each, done.get(i - 1)), words, rules)
+      }
+    }
+
+    invariant if is_as_read(words) and pending.last() is some(top) {
+      is_justified(top, key_after(top, done.last()), words, rules)
+    }
+
+    // The other pending words don't depend on their neighbors, which may still change.
+    invariant if is_as_read(words) {
+      every i in 0..pending.size - 1 { outcome.is_always_justified(pending[i], words, rules) }
     }
 
     next = done.last() else {
@@ -56,6 +100,11 @@ pub fn settle(words: [Word], rules: Rules) -> List<Word> {
     }
 
     if elision(word, next, rules) is some(form) {
+      proof if is_as_read(words) {
+        outcome.elision_is_justified(word, form, next.key, words, rules)
+        outcome.only_unelided_words_elide(word, next.key, words, rules)
+      }
+
       pending.push(respelled(word, form, next))
     } else if merger(word, next, rules) is some(form) {
       _ = done.pop()
@@ -63,6 +112,11 @@ pub fn settle(words: [Word], rules: Rules) -> List<Word> {
       // Elision is settled before merging: neither of the two words could still elide.
       prove not should_elide(word, next, rules)
         and not (done.last() is some(neighbor) and should_elide(next, neighbor, rules))
+
+      spec next_key = key_after(next, done.last())
+      proof if is_as_read(words) {
+        outcome.merge_is_justified(word, next, form, next_key, words, rules)
+      }
 
       merged = Word {
         ..respelled(word, form, next),
@@ -89,6 +143,10 @@ pub fn settle(words: [Word], rules: Rules) -> List<Word> {
       if rules.ever_elides(words[next.from].key) {
         pending.append(taken_apart(merged, words))
       } else {
+        proof if is_as_read(words) {
+          outcome.merge_ignores_next(word, next, form, next_key, words, rules)
+        }
+
         pending.push(merged)
       }
 
@@ -157,6 +215,7 @@ pub spec fn respects_marks(word: Word, read: [Word]) -> Bool {
 
 fn elision(word: Word, next: Word, rules: Rules) -> Form? {
   claim (result is not none) == should_elide(word, next, rules)
+  claim if result is some(form) { rules.elides_to(word.key, next.key, form) }
   claim if rules.lists_as_blocking(next.key) { result is none }
 
   if not is_at_edge(word) or is_kept(word) or word.gap is :barrier { return none }
@@ -166,6 +225,7 @@ fn elision(word: Word, next: Word, rules: Rules) -> Form? {
 // It's `next` that has to be at an edge, so that "{name} de le voir" stays as its author wrote it.
 fn merger(word: Word, next: Word, rules: Rules) -> Form? {
   claim (result is not none) == should_merge(word, next, rules)
+  claim if result is some(form) { rules.merges_to(word.key, next.key, form) }
 
   if not (is_at_edge(next) and can_merge(word) and can_merge(next) and word.gap is :spaces) {
     return none
