@@ -65,6 +65,26 @@ pub spec fn keeps_its_place(word: Word, read: [Word]) -> Bool {
 
 pub spec fn is_merged(word: Word) -> Bool { word.to > word.from + 1 }
 
+// The last word in it could have elided before `next`, and no rule merges its elided form, as
+// Italian's does for "di l'".
+pub spec fn merged_too_soon(word: Word, next: Word, read: [Word], rules: Rules) -> Bool {
+  last = read.get(word.to - 1) else return false
+  is_merged(word)
+    and last.gap is not :barrier
+    and rules.can_elide(last.key, next.key)
+    and not rules.merges_once_elided(last.key)
+}
+
+// A merged word is unelided if the rules also make it at the end of a sentence, before no word.
+pub spec fn is_unelided(word: Word, read: [Word], rules: Rules) -> Bool {
+  if is_merged(word) { is_justified(word, none, read, rules) } else { is_unchanged(word, read) }
+}
+
+pub spec fn is_unchanged_or_named(word: Word, read: [Word], rules: Rules) -> Bool {
+  is_unchanged(word, read)
+    or word.to <= read.size and every i in word.from..word.to { rules.names(read[i].key) }
+}
+
 pub spec fn is_unchanged(word: Word, read: [Word]) -> Bool {
   word.to == word.from + 1
     and word.to <= read.size

@@ -89,6 +89,17 @@ internal spec fn Rules.merges_to(self, first_key: Str, second_key: Str, form: Fo
   }
 }
 
+internal spec fn Rules.merges_once_elided(self, key: Str) -> Bool {
+  any elision in @elisions {
+    elision.key == key and any merge in @merges { merge.second_key == elision.becomes.key }
+  }
+}
+
+// Whether it's one of the small words that a rule elides or merges.
+internal spec fn Rules.names(self, key: Str) -> Bool {
+  @has_elision(key) or any rule in @merges { rule.first_key == key or rule.second_key == key }
+}
+
 spec fn MergeRule.joins(self, first_key: Str, second_key: Str) -> Bool {
   @first_key == first_key and @second_key == second_key
 }
@@ -115,6 +126,15 @@ spec fn Rules.has_vowel_first(self, key: Str) -> Bool {
   initial = spelling.initial_of(key) else return false
   unaccented = spelling.initial_of(unicode.nfd(key[..utf8_width(key[0])]))
   @vowels.has(initial) or unaccented is some(letter) and @vowels.has(letter)
+}
+
+internal proof fn Rules.nothing_elides_before(self, next_key: Str) {
+  require @lists_as_blocking(next_key)
+  claim every key: Text {
+    every form: Form { not @elides_to(key, next_key, form) }
+  }
+
+  prove @is_blocked(next_key)
 }
 
 // Checks a language's rules. Where several fit the same words, the first one listed applies.

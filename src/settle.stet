@@ -25,6 +25,23 @@ pub fn settle(words: [Word], rules: Rules) -> List<Word> {
     }
   }
 
+  // It never gives "du ami", "l'hibou", or a change to a word that no rule names.
+  claim if is_as_read(words) {
+    every i in 1..result.size {
+      not outcome.merged_too_soon(result[i - 1], result[i], words, rules)
+    }
+  }
+
+  claim if is_as_read(words) {
+    every i in 1..result.size {
+      if rules.lists_as_blocking(result[i].key) { outcome.is_unelided(result[i - 1], words, rules) }
+    }
+  }
+
+  claim if is_as_read(words) {
+    every word in result { outcome.is_unchanged_or_named(word, words, rules) }
+  }
+
   // No meeting point is forgotten, and a merge makes a new one.
   claim if is_as_read(words) {
     every word in result { keeps_its_place(word, words) }
@@ -157,6 +174,7 @@ pub fn settle(words: [Word], rules: Rules) -> List<Word> {
   }
 
   done.reverse()
+  proof if is_as_read(words) { outcome.justified_words_do_no_harm(done, words, rules) }
   done
 }
 

@@ -57,3 +57,119 @@ pub proof fn merge_ignores_next(
     merge_is_justified(first, second, form, other, read, rules)
   }
 }
+
+pub proof fn justified_words_do_no_harm(words: [Word], read: [Word], rules: Rules) {
+  require every word in words { keeps_its_place(word, read) }
+  require every i, word in words {
+    is_justified(word, key_after(word, words.get(i + 1)), read, rules)
+  }
+
+  claim every i in 1..words.size { not merged_too_soon(words[i - 1], words[i], read, rules) } by {
+    if words[i - 1].gap is not :barrier {
+      last_word_elides_first(
+        words[i - 1].key,
+        words[i - 1].from,
+        words[i - 1].to,
+        words[i].key,
+        read,
+        rules,
+      )
+    }
+  }
+
+  claim every i in 1..words.size {
+    if rules.lists_as_blocking(words[i].key) { is_unelided(words[i - 1], read, rules) }
+  } by {
+    if words[i - 1].gap is not :barrier {
+      listed_word_blocks(
+        words[i - 1].key,
+        words[i - 1].from,
+        words[i - 1].to,
+        words[i].key,
+        read,
+        rules,
+      )
+    }
+  }
+
+  claim every i, word in words { is_unchanged_or_named(word, read, rules) } by {
+    only_named_words_change(
+      word.key,
+      word.from,
+      word.to,
+      key_after(word, words.get(i + 1)),
+      read,
+      rules,
+    )
+  }
+}
+
+proof fn last_word_elides_first(
+  key: Text,
+  from: Int,
+  to: Int,
+  next: Text,
+  read: [Word],
+  rules: Rules,
+) {
+  require can_make(key, from, to, next, read, rules)
+  decreases to - from
+  claim if to > from + 1 and rules.can_elide(read[to - 1].key, next) {
+    rules.merges_once_elided(read[to - 1].key)
+  }
+
+  prove every cut in from + 1..to - 1 {
+    every rule in rules.merges {
+      if can_make(rule.second_key, cut, to, next, read, rules)
+          and rules.can_elide(read[to - 1].key, next) {
+        rules.merges_once_elided(read[to - 1].key)
+      }
+    }
+  } by {
+    last_word_elides_first(rule.second_key, cut, to, next, read, rules)
+  }
+}
+
+proof fn listed_word_blocks(key: Text, from: Int, to: Int, next: Text, read: [Word], rules: Rules) {
+  require can_make(key, from, to, next, read, rules), rules.lists_as_blocking(next)
+  decreases to - from
+  claim can_make(key, from, to, none, read, rules)
+
+  rules.nothing_elides_before(next)
+  prove every cut in from + 1..to {
+    every rule in rules.merges {
+      if can_make(rule.second_key, cut, to, next, read, rules) {
+        can_make(rule.second_key, cut, to, none, read, rules)
+      }
+    }
+  } by {
+    listed_word_blocks(rule.second_key, cut, to, next, read, rules)
+  }
+}
+
+proof fn only_named_words_change(
+  key: Text,
+  from: Int,
+  to: Int,
+  next_key: Text?,
+  read: [Word],
+  rules: Rules,
+) {
+  require can_make(key, from, to, next_key, read, rules)
+  decreases to - from
+  claim if to > from + 1 or key != read[from].key or rules.names(key) {
+    every i in from..to { rules.names(read[i].key) }
+  }
+
+  prove every cut in from + 1..to {
+    every rule in rules.merges {
+      if can_make(rule.first_key, from, cut, rule.second_key, read, rules)
+          and can_make(rule.second_key, cut, to, next_key, read, rules) {
+        every i in from..to { rules.names(read[i].key) }
+      }
+    }
+  } by {
+    only_named_words_change(rule.first_key, from, cut, rule.second_key, read, rules)
+    only_named_words_change(rule.second_key, cut, to, next_key, read, rules)
+  }
+}
