@@ -14,9 +14,20 @@ pub data Glyph {
 
 type Reader { glyphs: List<Glyph> = [], has_break: Bool = false }
 
+// Each has some of the source's first `size` bytes, and no two overlap.
+pub spec fn are_in_order(glyphs: [Glyph], size: Int) -> Bool {
+  every i, glyph in glyphs {
+    glyph.start < glyph.end <= size and every earlier in 0..i { glyphs[earlier].end <= glyph.start }
+  }
+}
+
 pub fn glyphs_of(source: Str) -> List<Glyph> {
+  claim are_in_order(result, source.size)
+
   var reader = Reader {}, tokens = html.tokenizer(source), start = 0, is_code = false
   while tokens.next() is some(token) {
+    invariant are_in_order(reader.glyphs, source.size)
+
     match token {
       :start(tag) => {
         is_code = holds_code(tag.name)
@@ -52,8 +63,15 @@ fn is_object(tag_name: Str) -> Bool {
 
 // Reads `source` from `from` to its end, where there are no HTML tags.
 fn Reader.read_text(edit self, source: Str, from: Size) {
+  // The tokenizer doesn't claim that it only moves forward.
+  require (@glyphs.last()?.end else 0) <= from
+  claim if are_in_order(old @glyphs, from) { are_in_order(@glyphs, source.size) }
+
   var rest = source[from..]
   while not rest.is_empty() {
+    invariant rest.size <= source.size
+    invariant if are_in_order(old @glyphs, from) { are_in_order(@glyphs, source.size - rest.size) }
+
     start = source.size - rest.size
     if numbered_tag_at(rest) is some(tag) {
       if tag.is_self_closing { @has_break = true }
@@ -89,6 +107,8 @@ fn numbered_tag_at(text: Str) -> NumberedTag? {
 
 // Returns the character that `text` starts with, and how many bytes spell it.
 fn character_at(text: Str) -> (Char, Size) {
+  claim result.1 > 0
+
   if reference_at(text) is some(found) { return found }
 
   var rest = text

@@ -68,12 +68,39 @@ pub data Sentence {
   places: List<Place>,
 }
 
+pub spec fn text_of(pieces: [Piece]) -> [u8] {
+  last = pieces.last() else return []
+  text_of(pieces[..pieces.size - 1]) + last.text()
+}
+
+pub spec fn Sentence.is_read_from(self, pieces: [Piece]) -> Bool {
+  @source == text_of(pieces)
+    and @piece_ends.size == pieces.size
+    and (every i, end in @piece_ends { end == text_of(pieces[..i + 1]).size })
+    and markup.are_in_order(@glyphs, @source.size)
+    and are_laid_out(@places, @glyphs)
+    and @words.size == @places.size
+}
+
+// No two overlap, and what each counts as spaces are spaces.
+pub spec fn are_laid_out(places: [Place], glyphs: [Glyph]) -> Bool {
+  every i, place in places {
+    place.start < place.end <= place.spaces_end <= glyphs.size
+      and (every at in place.end..place.spaces_end { glyphs[at].char.is_space() })
+      and every earlier in 0..i { places[earlier].spaces_end <= place.start }
+  }
+}
+
 // The pieces are joined first, since a tag or a word can run through several of them.
 pub fn read(pieces: [Piece]) -> Sentence {
   claim every i, word in result.words { word.from == i and word.to == i + 1 }
+  claim result.is_read_from(pieces)
 
   var source = "", piece_ends = List<Size>()
-  for piece in pieces {
+  for at, piece in pieces {
+    invariant source == text_of(pieces[..at]) and piece_ends.size == at
+    invariant every i, end in piece_ends { end == text_of(pieces[..i + 1]).size }
+
     source.add(piece.text())
     piece_ends.push(source.size)
   }
@@ -144,8 +171,12 @@ fn gap_of(glyphs: [Glyph]) -> Gap {
 }
 
 fn places_of(glyphs: [Glyph]) -> List<Place> {
+  claim are_laid_out(result, glyphs)
+
   var places = List<Place>(), at = 0
   while at < glyphs.size {
+    invariant are_laid_out(places, glyphs) and every place in places { place.spaces_end <= at }
+
     if glyphs[at].char.is_space() or opens_quote(glyphs, at) {
       at += 1
       continue
@@ -154,7 +185,13 @@ fn places_of(glyphs: [Glyph]) -> List<Place> {
     start = at
     end = word_end(glyphs, start)
     at = end
-    while continuation(glyphs, at) is some(char) and char.is_space() { at += 1 }
+    while continuation(glyphs, at) is some(char) and char.is_space() {
+      invariant end <= at <= glyphs.size
+        and every space in end..at { glyphs[space].char.is_space() }
+
+      at += 1
+    }
+
     places.push(Place { start, end, spaces_end: at })
   }
 
@@ -163,7 +200,7 @@ fn places_of(glyphs: [Glyph]) -> List<Place> {
 
 // An apostrophe is the last character of a word, so "qu'à" is two.
 fn word_end(glyphs: [Glyph], start: Size) -> Size {
-  claim result > start
+  claim start < result <= glyphs.size
 
   var end = start + 1
   if not is_in_word(glyphs, start) { return end }
