@@ -1,25 +1,108 @@
 // Writes settled words back into the pieces that they were read from.
-import ./sentence { Piece, Place, Sentence, Word }
+import ./markup
+import ./sentence { Piece, Place, Sentence, Word, are_laid_out, text_of }
+import ./settle { covers }
 import ./spelling
 
+part proofs/rewrite
+
 // Replaces one glyph. There's no way to edit anything else, which is what keeps the markup intact.
-data Edit { glyph: Size, text: Text = "" }
+pub data Edit { glyph: Size, text: Text = "" }
+
+// The markup between a glyph and the one before it. Past the last glyph, it's the rest of the text.
+pub spec fn markup_before(sentence: Sentence, glyph: Int) -> [u8] {
+  start = sentence.glyphs.get(glyph - 1)?.end else 0
+  end = sentence.glyphs.get(glyph)?.start else sentence.source.size
+  if start <= end <= sentence.source.size { sentence.source.bytes[start..end] } else { [] }
+}
+
+// A glyph's new text if it has one, and otherwise the bytes that it was read from.
+pub spec fn spelling_of(sentence: Sentence, edits: [Edit], glyph: Int) -> [u8] {
+  if edits.first_where(change => change.glyph == glyph) is some(change) { return change.text }
+  found = sentence.glyphs.get(glyph) else return []
+  if found.start <= found.end <= sentence.source.size {
+    sentence.source.bytes[found.start..found.end]
+  } else {
+    []
+  }
+}
+
+// The first `count` glyphs after the edits, with all the markup around them as it was read.
+pub spec fn woven(sentence: Sentence, edits: [Edit], count: Int) -> [u8] {
+  if count <= 0 { return markup_before(sentence, 0) }
+  woven(sentence, edits, count - 1)
+    + spelling_of(sentence, edits, count - 1)
+    + markup_before(sentence, count)
+}
+
+spec fn are_in_order(edits: [Edit], from: Int, to: Int) -> Bool {
+  every i, change in edits {
+    from <= change.glyph < to and every earlier in 0..i { edits[earlier].glyph < change.glyph }
+  }
+}
 
 pub fn rewrite(pieces: [Piece], sentence: Sentence, settled: [Word]) -> List<Piece> {
-  texts = apply(sentence, settled.flat_map(word => edits_for(sentence, word)))
-  List.filled_by(pieces.size, index => pieces[index].with_text(texts[index]))
+  proved require sentence.is_read_from(pieces), covers(settled, sentence.words.size)
+  proved require every word in settled { word.from < word.to <= sentence.words.size }
+
+  // All the markup comes back, unchanged and in order.
+  claim text_of(result) == woven(sentence, edits_of(sentence, settled), sentence.glyphs.size)
+  claim result.size == pieces.size and every i, piece in pieces { result[i].has_mark_of(piece) }
+
+  texts = apply(sentence, edits_of(sentence, settled))
+  resolved = List.filled_by(pieces.size, index => pieces[index].with_text(texts[index]))
+  proof pieces_join(resolved, texts)
+  resolved
+}
+
+pub fn edits_of(sentence: Sentence, settled: [Word]) -> List<Edit> {
+  proved require are_laid_out(sentence.places, sentence.glyphs),
+    covers(settled, sentence.places.size)
+  proved require every word in settled { word.from < word.to <= sentence.places.size }
+  claim are_in_order(result, 0, sentence.glyphs.size)
+
+  var edits = List<Edit>()
+  for at, word in settled {
+    invariant are_in_order(
+      edits,
+      0,
+      if at == 0 { 0 } else { sentence.places[settled[at - 1].to - 1].spaces_end },
+    )
+
+    edits.append(edits_for(sentence, word))
+  }
+
+  edits
 }
 
 // The new spelling goes where the first of the words that it stands for began.
 fn edits_for(sentence: Sentence, word: Word) -> List<Edit> {
+  proved require are_laid_out(sentence.places, sentence.glyphs),
+    word.from < word.to <= sentence.places.size
+  claim are_in_order(
+    result,
+    sentence.places[word.from].start,
+    sentence.places[word.to - 1].spaces_end,
+  )
+
   var edits = List<Edit>()
   if word.to == word.from + 1 and word.text == sentence.words[word.from].text { return edits }
 
   kept = kept_spaces(sentence, word)
   for index in word.from..word.to {
+    invariant are_in_order(
+      edits,
+      sentence.places[word.from].start,
+      if index == word.from { 0 } else { sentence.places[index - 1].spaces_end },
+    )
+
     place = sentence.places[index]
     end = if kept == index { place.end } else { place.spaces_end }
-    for glyph in place.start..end { edits.push(Edit { glyph }) }
+    for glyph in place.start..end {
+      invariant are_in_order(edits, sentence.places[word.from].start, glyph)
+
+      edits.push(Edit { glyph })
+    }
   }
 
   edits[0].text = word.text
@@ -49,10 +132,29 @@ fn takes_its_space(sentence: Sentence, place: Place) -> Bool {
 // Returns the new text of each piece. The edits are in order, and a glyph's new text goes to the
 // piece that the glyph starts in.
 fn apply(sentence: Sentence, edits: [Edit]) -> List<Text> {
+  proved require markup.are_in_order(sentence.glyphs, sentence.source.size)
+  proved require are_in_order(edits, 0, sentence.glyphs.size)
+  proved require (sentence.piece_ends.last() else 0) == sentence.source.size
+  claim result.size == sentence.piece_ends.size
+  claim result.join("") == woven(sentence, edits, sentence.glyphs.size)
+
   var texts = List<Text>(), copied = 0, applied = 0
-  for piece_end in sentence.piece_ends {
+  for at, piece_end in sentence.piece_ends {
+    invariant texts.size == at and 0 <= applied <= edits.size
+    invariant end_of(sentence, edits, applied) <= copied <= sentence.source.size
+    invariant texts.join("") == spliced(sentence, edits, applied, copied)
+    invariant if at > 0 {
+      sentence.piece_ends[at - 1] <= copied
+        and (applied == edits.size
+          or sentence.glyphs[edits[applied].glyph].start >= sentence.piece_ends[at - 1])
+    }
+
     var text = ""
     while edits.get(applied) is some(change) and sentence.glyphs[change.glyph].start < piece_end {
+      invariant 0 <= applied <= edits.size
+      invariant end_of(sentence, edits, applied) <= copied <= sentence.source.size
+      invariant texts.join("") + text == spliced(sentence, edits, applied, copied)
+
       glyph = sentence.glyphs[change.glyph]
       text.add(sentence.source[copied..glyph.start])
       text.add(change.text)
@@ -69,5 +171,6 @@ fn apply(sentence: Sentence, edits: [Edit]) -> List<Text> {
     texts.push(text)
   }
 
+  proof spliced_is_woven(sentence, edits, edits.size, sentence.glyphs.size)
   texts
 }

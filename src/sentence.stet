@@ -24,6 +24,15 @@ internal fn Piece.with_text(self, take text: Text) -> Piece {
   }
 }
 
+pub spec fn Piece.has_mark_of(self, other: Piece) -> Bool {
+  match self {
+    :fixed(_) => other is :fixed(_)
+    :inserted(_) => other is :inserted(_)
+    :pronoun(_) => other is :pronoun(_)
+    :protected(_) => other is :protected(_)
+  }
+}
+
 // The kind of piece that a word is in.
 pub type Role = fixed | inserted | pronoun | protected
 
