@@ -91,6 +91,12 @@ pub spec fn Sentence.is_read_from(self, pieces: [Piece]) -> Bool {
     and @words.size == @places.size
 }
 
+spec fn are_rising(ends: [Size]) -> Bool {
+  every i, end in ends {
+    every earlier in 0..i { ends[earlier] <= end }
+  }
+}
+
 // No two overlap, and what each counts as spaces are spaces.
 pub spec fn are_laid_out(places: [Place], glyphs: [Glyph]) -> Bool {
   every i, place in places {
@@ -100,14 +106,44 @@ pub spec fn are_laid_out(places: [Place], glyphs: [Glyph]) -> Bool {
   }
 }
 
+// Whether any byte of a word is in this piece.
+pub spec fn Sentence.overlaps(self, place: Place, piece: Int) -> Bool {
+  any at in place.start..place.end { @is_in_piece(at, piece) }
+}
+
+pub spec fn Sentence.is_in_piece(self, at: Int, piece: Int) -> Bool {
+  glyph = @glyphs.get(at) else return false
+  end = @piece_ends.get(piece) else return false
+  max(glyph.start, @piece_ends.get(piece - 1) else 0) < min(glyph.end, end)
+}
+
+// A word has the mark of any marked piece that it overlaps, or a stricter one, and otherwise none.
+pub spec fn Sentence.has_right_role(self, place: Place, role: Role, pieces: [Piece]) -> Bool {
+  (every i, piece in pieces {
+    if @overlaps(place, i) {
+      (piece is not :protected(_) or role is :protected)
+        and (piece is not :pronoun(_) or role is :pronoun | :protected)
+    }
+  })
+    and (role is :fixed | :inserted
+      or any i, piece in pieces { piece is :pronoun(_) | :protected(_) and @overlaps(place, i) })
+}
+
 // The pieces are joined first, since a tag or a word can run through several of them.
 pub fn read(pieces: [Piece]) -> Sentence {
   claim every i, word in result.words { word.from == i and word.to == i + 1 }
   claim result.is_read_from(pieces)
+  claim every i, word in result.words { result.has_right_role(result.places[i], word.role, pieces) }
+
+  // A lone fixed piece has no meeting point.
+  claim if pieces is [:fixed(_)] {
+    every word in result.words { not word.starts_piece and not word.ends_piece }
+  }
 
   var source = "", piece_ends = List<Size>()
   for at, piece in pieces {
     invariant source == text_of(pieces[..at]) and piece_ends.size == at
+    invariant are_rising(piece_ends) and every end in piece_ends { end <= source.size }
     invariant every i, end in piece_ends { end == text_of(pieces[..i + 1]).size }
 
     source.add(piece.text())
@@ -124,9 +160,18 @@ pub fn read(pieces: [Piece]) -> Sentence {
 // The index of the piece that a glyph starts in.
 pub fn Sentence.piece_of(self, glyph: Size) -> Size { @piece_at(@glyphs[glyph].start) }
 
-fn Sentence.piece_at(self, byte: Size) -> Size { @piece_ends.partition_point(end => end <= byte) }
+fn Sentence.piece_at(self, byte: Size) -> Size {
+  claim result <= @piece_ends.size
+  claim result == 0 or @piece_ends[result - 1] <= byte
+  claim result == @piece_ends.size or byte < @piece_ends[result]
+
+  @piece_ends.partition_point(end => end <= byte)
+}
 
 fn Sentence.word_at(self, index: Size, pieces: [Piece]) -> Word {
+  proved require are_rising(@piece_ends), @piece_ends.size == pieces.size
+  proved require markup.are_in_order(@glyphs, @source.size), are_laid_out(@places, @glyphs)
+
   place = @places[index]
   var text = ""
   for glyph in @glyphs[place.start..place.end] { text.push_char(glyph.char) }
@@ -152,9 +197,30 @@ fn Sentence.word_at(self, index: Size, pieces: [Piece]) -> Word {
 // A word that's only partly in a marked piece is protected, since respelling it would lose the
 // mark. That part may be less than a glyph, as when a piece starts inside "&agrave;".
 fn Sentence.role_at(self, place: Place, pieces: [Piece]) -> Role {
+  proved require are_rising(@piece_ends), @piece_ends.size == pieces.size
+  proved require markup.are_in_order(@glyphs, @source.size), place.start < place.end <= @glyphs.size
+  claim @has_right_role(place, result, pieces)
+
   first = @piece_of(place.start)
-  for glyph in @glyphs[place.start..place.end] {
+  prove if first < pieces.size { @is_in_piece(place.start, first) }
+  for at in place.start..place.end {
+    invariant every done in place.start..at {
+      every i in 0..pieces.size {
+        if i != first and @is_in_piece(done, i) {
+          not is_marked(pieces[first]) and not is_marked(pieces[i])
+        }
+      }
+    }
+
+    glyph = @glyphs[at]
     for byte in max(glyph.start, @piece_ends[first])..glyph.end {
+      invariant every i in first + 1..pieces.size {
+        if @is_in_piece(at, i) and max(glyph.start, @piece_ends[i - 1]) < byte {
+          not is_marked(pieces[first]) and not is_marked(pieces[i])
+        }
+      }
+
+      prove if @piece_at(byte) < pieces.size { @is_in_piece(at, @piece_at(byte)) }
       if is_marked(pieces[first]) or is_marked(pieces[@piece_at(byte)]) { return :protected }
     }
   }
