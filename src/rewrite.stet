@@ -35,6 +35,31 @@ pub spec fn woven(sentence: Sentence, edits: [Edit], count: Int) -> [u8] {
     + markup_before(sentence, count)
 }
 
+pub spec fn is_respelled(word: Word, sentence: Sentence) -> Bool {
+  word.to != word.from + 1
+    or sentence.words.get(word.from) is some(given) and given.text != word.text
+}
+
+// It's an edit to one of the words that `word` stands for, or to their spaces. The first glyph
+// takes the new spelling, and the others are deleted.
+pub spec fn is_part_of(change: Edit, word: Word, sentence: Sentence) -> Bool {
+  first = sentence.places.get(word.from) else return false
+  is_respelled(word, sentence)
+    and change.text == (if change.glyph == first.start { word.text } else { "" })
+    and any index in word.from..word.to {
+      sentence.places.get(index) is some(place) and place.start <= change.glyph < place.spaces_end
+    }
+}
+
+// Nothing is left of the words from..to.
+pub spec fn are_replaced(edits: [Edit], from: Int, to: Int, sentence: Sentence) -> Bool {
+  every index in from..to {
+    sentence.places.get(index) is some(place) and every glyph in place.start..place.end {
+      any change in edits { change.glyph == glyph }
+    }
+  }
+}
+
 spec fn are_in_order(edits: [Edit], from: Int, to: Int) -> Bool {
   every i, change in edits {
     from <= change.glyph < to and every earlier in 0..i { edits[earlier].glyph < change.glyph }
@@ -61,6 +86,15 @@ pub fn edits_of(sentence: Sentence, settled: [Word]) -> List<Edit> {
   proved require every word in settled { word.from < word.to <= sentence.places.size }
   claim are_in_order(result, 0, sentence.glyphs.size)
 
+  // The words that were respelled are written, and nothing else is.
+  claim every change in result {
+    any word in settled { is_part_of(change, word, sentence) }
+  }
+
+  claim every word in settled {
+    if is_respelled(word, sentence) { are_replaced(result, word.from, word.to, sentence) }
+  }
+
   var edits = List<Edit>()
   for at, word in settled {
     invariant are_in_order(
@@ -68,6 +102,14 @@ pub fn edits_of(sentence: Sentence, settled: [Word]) -> List<Edit> {
       0,
       if at == 0 { 0 } else { sentence.places[settled[at - 1].to - 1].spaces_end },
     )
+
+    invariant every change in edits {
+      any each in settled { is_part_of(change, each, sentence) }
+    }
+
+    invariant every each in settled[..at] {
+      if is_respelled(each, sentence) { are_replaced(edits, each.from, each.to, sentence) }
+    }
 
     edits.append(edits_for(sentence, word))
   }
@@ -84,6 +126,8 @@ fn edits_for(sentence: Sentence, word: Word) -> List<Edit> {
     sentence.places[word.from].start,
     sentence.places[word.to - 1].spaces_end,
   )
+  claim every change in result { is_part_of(change, word, sentence) }
+  claim if is_respelled(word, sentence) { are_replaced(result, word.from, word.to, sentence) }
 
   var edits = List<Edit>()
   if word.to == word.from + 1 and word.text == sentence.words[word.from].text { return edits }
@@ -96,12 +140,34 @@ fn edits_for(sentence: Sentence, word: Word) -> List<Edit> {
       if index == word.from { 0 } else { sentence.places[index - 1].spaces_end },
     )
 
+    invariant are_replaced(edits, word.from, index, sentence)
+    invariant every change in edits {
+      change.text == "" and any i in word.from..index {
+        sentence.places[i].start <= change.glyph < sentence.places[i].spaces_end
+      }
+    }
+
+    invariant index == word.from
+      or edits.size > 0 and edits[0].glyph == sentence.places[word.from].start
+
     place = sentence.places[index]
     end = if kept == index { place.end } else { place.spaces_end }
+    spec before = edits
     for glyph in place.start..end {
-      invariant are_in_order(edits, sentence.places[word.from].start, glyph)
+      invariant edits.size == before.size + glyph - place.start
+      invariant every i, change in edits {
+        if i < before.size {
+          change == before[i]
+        } else {
+          change.glyph == place.start + i - before.size and change.text == ""
+        }
+      }
 
       edits.push(Edit { glyph })
+    }
+
+    prove every glyph in place.start..place.end {
+      edits[before.size + glyph - place.start].glyph == glyph
     }
   }
 
