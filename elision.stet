@@ -5,7 +5,8 @@
 
 pub module
 
-import ./src/rewrite { rewrite }
+import ./src/outcome
+import ./src/rewrite as writing { edits_of, rewrite, woven }
 import ./src/rules as language
 import ./src/sentence
 import ./src/settle { settle }
@@ -18,12 +19,40 @@ pub type RuleError = language.RuleError
 
 // Joins the pieces, and fixes the small words where they meet. Tags come back as they were given.
 pub fn resolve(pieces: [Piece], rules: Rules) -> Text {
-  resolve_pieces(pieces, rules).map(piece => piece.text()).join("")
+  claim result == sentence.text_of(resolve_pieces(pieces, rules))
+
+  // So a second pass over the text changes nothing.
+  claim if pieces is [:fixed(text)] { result == text }
+
+  resolved = resolve_pieces(pieces, rules)
+  texts = resolved.map(piece => piece.text())
+  proof writing.pieces_join(resolved, texts)
+  texts.join("")
 }
 
 // Like `resolve`, but returns each piece with its new text and the same mark, for a caller that
 // styles them separately or puts them in a longer sentence.
 pub fn resolve_pieces(pieces: [Piece], rules: Rules) -> List<Piece> {
+  spec read = sentence.read(pieces)
+  spec words = settle(read.words, rules)
+  spec edits = edits_of(read, words)
+
+  // All the markup comes back, unchanged and in order, and each piece keeps its mark.
+  claim sentence.text_of(result) == woven(read, edits, read.glyphs.size)
+  claim result.size == pieces.size and every i, piece in pieces { result[i].has_mark_of(piece) }
+
+  // Only the rules' small words and their spaces are touched, and never a word of a title.
+  claim every change in edits { outcome.may_be_edited(change.glyph, read, pieces, rules) }
+
+  // No word merges if any of it is in a pronoun or a title.
+  claim every word in words {
+    if outcome.is_merged(word) { outcome.is_unmarked(word, read, pieces) }
+  }
+
+  claim if pieces is [:fixed(text)] { sentence.text_of(result) == text }
+
   given = sentence.read(pieces)
-  rewrite(pieces, given, settle(given.words, rules))
+  settled = settle(given.words, rules)
+  proof writing.no_edits_give_the_source(given)
+  rewrite(pieces, given, settled)
 }

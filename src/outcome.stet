@@ -1,7 +1,7 @@
 // Describes settled words by comparing them with the words that were read, for claims to use.
 // Nothing here depends on the order in which `settle` works.
 import ./rules { Form, Rules }
-import ./sentence { Word }
+import ./sentence { Piece, Sentence, Word }
 
 part proofs/outcome
 
@@ -90,4 +90,22 @@ pub spec fn is_unchanged(word: Word, read: [Word]) -> Bool {
     and word.to <= read.size
     and word.key == read[word.from].key
     and word.text == read[word.from].text
+}
+
+// The glyph is in a word that a rule names and no title overlaps, or is one of the spaces after it.
+pub spec fn may_be_edited(glyph: Int, sentence: Sentence, pieces: [Piece], rules: Rules) -> Bool {
+  any index, place in sentence.places {
+    place.start <= glyph < place.spaces_end
+      and sentence.words.get(index) is some(word)
+      and rules.names(word.key)
+      and every i, piece in pieces { not (piece is :protected(_) and sentence.overlaps(place, i)) }
+  }
+}
+
+pub spec fn is_unmarked(word: Word, sentence: Sentence, pieces: [Piece]) -> Bool {
+  every index in word.from..word.to {
+    sentence.places.get(index) is some(place) and every i, piece in pieces {
+      piece is :fixed(_) | :inserted(_) or not sentence.overlaps(place, i)
+    }
+  }
 }

@@ -44,7 +44,15 @@ proof fn spliced_is_woven(sentence: Sentence, edits: [Edit], applied: Int, count
   }
 }
 
-proof fn pieces_join(pieces: [Piece], texts: [Text]) {
+// Glyphs and markup together are the whole source, so `woven` leaves nothing out.
+pub proof fn no_edits_give_the_source(sentence: Sentence) {
+  require markup.are_in_order(sentence.glyphs, sentence.source.size)
+  claim woven(sentence, [], sentence.glyphs.size) == sentence.source
+
+  spliced_is_woven(sentence, [], 0, sentence.glyphs.size)
+}
+
+pub proof fn pieces_join(pieces: [Piece], texts: [Text]) {
   require pieces.size == texts.size, every i, piece in pieces { piece.text() == texts[i] }
   claim text_of(pieces) == texts.join("")
 
