@@ -149,6 +149,18 @@ pub fn Rules.new(
   blocks_elision: [Text] = [],
   allows_elision: [Text] = [],
 ) -> Rules fails RuleError {
+  // No rule is dropped or moved, and nor is a word that's listed in full as blocking.
+  claim if succeeds {
+    result.elisions.map(rule => rule.becomes.text) == elisions.map(given => given.becomes)
+      and result.merges.map(rule => rule.becomes.text) == merges.map(given => given.becomes)
+  }
+
+  claim if succeeds {
+    every entry in blocks_elision {
+      entry.ends_with("*") or result.lists_as_blocking(spelling.key_of(entry))
+    }
+  }
+
   letters = spelling.key_of(vowels).char_list()
   for letter in letters {
     if not spelling.is_alphanumeric(letter) { fail :not_a_letter(letter) }
@@ -173,6 +185,8 @@ pub fn Rules.new(
 }
 
 fn parse_elision(elision: Elision) -> ElisionRule {
+  claim if succeeds { result.becomes.text == elision.becomes }
+
   ElisionRule {
     key: parse_full_word(elision.word).key,
     becomes: parse_word(elision.becomes),
@@ -181,6 +195,8 @@ fn parse_elision(elision: Elision) -> ElisionRule {
 }
 
 fn parse_merge(merge: Merge) -> MergeRule {
+  claim if succeeds { result.becomes.text == merge.becomes }
+
   rule = MergeRule {
     first_key: parse_full_word(merge.first).key,
     second_key: parse_word(merge.second).key,
