@@ -1,10 +1,12 @@
 // Compares the package with a plain version of its rules, on sentences of a few French words.
 import elision { Piece }
+import random
 import ../demo/french
 
 type Kind = fixed | inserted | pronoun | protected
 
-data Token { word: Text, kind: Kind, piece: Int }
+// `mark` is what a reader sees after the word apart from spaces: nothing, a « or a | for a break.
+data Token { word: Text, kind: Kind, piece: Int, mark: Text = "" }
 
 const vocabulary: List<Text> = ["de", "à", "le", "les", "des", "que", "ami", "hibou", "chat"]
 
@@ -32,7 +34,8 @@ table contraction(pair: Str) -> Str? {
 fn elide_all(edit tokens: List<Token>) {
   for at in 0..tokens.size - 1 {
     is_before_vowel = tokens[at + 1].word is "à" | "au" | "aux" | "ami"
-    if is_before_vowel and is_at_edge(tokens, at) and tokens[at].kind != :protected {
+    is_free = tokens[at].kind != :protected and tokens[at].mark != "|"
+    if is_before_vowel and is_at_edge(tokens, at) and is_free {
       if short_form(tokens[at].word) is some(form) { tokens[at].word = form }
     }
   }
@@ -42,9 +45,11 @@ fn merge_last(edit tokens: List<Token>) -> Bool {
   for at in reverse 1..tokens.size {
     is_unmarked = tokens[at - 1..=at].all(token => token.kind is :fixed | :inserted)
     if is_unmarked
+        and tokens[at - 1].mark == ""
         and is_at_edge(tokens, at)
         and contraction("{tokens[at - 1].word} {tokens[at].word}") is some(form) {
       tokens[at - 1].word = form
+      tokens[at - 1].mark = tokens[at].mark
       tokens.remove(at)
       return true
     }
@@ -58,7 +63,7 @@ fn expected_text(given: [Token]) -> Text {
   var tokens = copy given
   elide_all(edit tokens)
   while merge_last(edit tokens) { elide_all(edit tokens) }
-  tokens.map(token => "{token.word} ").join("").replace("' ", "'")
+  tokens.map(token => "{token.word} {token.mark}").join("").replace("' ", "'")
 }
 
 fn piece(kind: Kind, text: Str) -> Piece {
@@ -98,4 +103,57 @@ test "every sentence of three words agrees with the model" {
 test "longer sentences agree with the model" (picks: List<(u8, Kind?)>) {
   steps = picks.map(((pick, start)) => (vocabulary[Int(pick) % vocabulary.size], start))
   expect_agreement(steps, french.rules())
+}
+
+// What may follow a word, and the mark that the model has for it.
+const separators: List<(Text, Text)> = [
+  (" ", ""),
+  (" <b>", ""),
+  ("</b> ", ""),
+  ("<0> </0>", ""),
+  ("&nbsp;", ""),
+  ("\n", ""),
+  (" <!-- -->\u{2068}", ""),
+  (" «", "«"),
+  (" <b>«\u{a0}", "«"),
+  ("<br>", "|"),
+  ("\n\n", "|"),
+]
+
+// The same word as it is, with a tag inside it, and with a character reference.
+fn disguises(word: Str) -> List<Text> {
+  initial = word.first_chars(1)
+  rest = word[initial.size..]
+  [word, "{initial}<b>{rest}", "&#{Int(initial.char_list()[0])};{rest}"]
+}
+
+fn words_seen(text: Str) -> List<Text> {
+  var seen = text.replace("<br>", "|").replace("\n\n", "|")
+  for unseen in ["<b>", "</b>", "<0>", "</0>", "<!-- -->", "\u{2068}"] {
+    seen = seen.replace(unseen, "")
+  }
+
+  for char in "dàlqahc".chars { seen = seen.replace("&#{Int(char)};", "{char}") }
+  for space in ["&nbsp;", "\u{a0}"] { seen = seen.replace(space, " ") }
+  for mark in ["'", "«", "|"] { seen = seen.replace(mark, " {mark} ") }
+  seen.words().map(word => copy word)
+}
+
+test "sentences with markup, quotation marks and breaks agree with the model" (seed: u32) {
+  rules = french.rules()
+  var rng = random.new(seed)
+  for _ in 0..100 {
+    var tokens = List<Token>(), parts = List<(Kind, Text)>()
+    for _ in 0..rng.below(9) {
+      if parts.is_empty() or rng.below(2) == 0 { parts.push((Kind.all[rng.below(4)], "")) }
+      last = parts.size - 1
+      word = vocabulary[rng.below(vocabulary.size)]
+      (separator, mark) = separators[rng.below(separators.size)]
+      parts[last].1.add(disguises(word)[rng.below(3)] + separator)
+      tokens.push(Token { word, kind: parts[last].0, piece: last, mark })
+    }
+
+    text = elision.resolve(parts.map(((kind, part)) => piece(kind, part)), rules)
+    expect words_seen(text) == words_seen(expected_text(tokens))
+  }
 }
