@@ -93,13 +93,15 @@ data NumberedTag { size: Size, is_self_closing: Bool }
 
 const digits = ascii_set("0123456789")
 
-// Translation libraries write <0>, <0/> and </>, which HTML doesn't count as tags.
+// Translation libraries write <0>, <0/> and </>, which HTML doesn't count as tags. It takes </0>
+// for a comment, but for text inside a <title> or a <textarea>.
 fn numbered_tag_at(text: Str) -> NumberedTag? {
   if text.starts_with("</>") { return NumberedTag { size: 3, is_self_closing: false } }
   if not text.starts_with("<") { return none }
 
-  end = text.bytes.skip(1, digits)
-  if end == 1 { return none }
+  start = if text.starts_with("</") { 2 } else { 1 }
+  end = text.bytes.skip(start, digits)
+  if end == start { return none }
   if text[end..].starts_with(">") { return NumberedTag { size: end + 1, is_self_closing: false } }
   if text[end..].starts_with("/>") { return NumberedTag { size: end + 2, is_self_closing: true } }
   none

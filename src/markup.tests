@@ -18,6 +18,7 @@ test seen {
   "a<style>de le</style>b"            => "a|b"
   "a<0>b</0><12>c</>d<1/>e"           => "abcd|e"
   "a<1234567890>b"                    => "ab"
+  "<textarea>a<0>b</0>c"              => "|abc"
   "1 < 2 <3 <> 4"                     => "1 < 2 <3 <> 4"
   "a<b class="                        => "a"
   "&Eacute;&#39;&nbsp;&lt;b&gt;"      => "É'\u{a0}<b>"

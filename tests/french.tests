@@ -55,6 +55,7 @@ test "elision reaches across formatting" {
   expect filled("de&nbsp;[&Eacute;vreux]") == "d'&Eacute;vreux"
   expect filled("de&nb[sp;Anne]") == "d'Anne"
   expect filled("de <0>\u{2068}[Anne]\u{2069}</0>") == "d'<0>\u{2068}Anne\u{2069}</0>"
+  expect filled("<title>de <0>[le]</0> ami</title>") == "<title>de <0>l'</0>ami</title>"
   expect filled("de «\u{a0}[Antigone]\u{a0}»") == "d'«\u{a0}Antigone\u{a0}»"
 }
 
