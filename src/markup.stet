@@ -26,8 +26,6 @@ pub fn glyphs_of(source: Str) -> List<Glyph> {
 
   var reader = Reader {}, tokens = html.tokenizer(source), start = 0, is_code = false
   while tokens.next() is some(token) {
-    invariant are_in_order(reader.glyphs, source.size)
-
     match token {
       :start(tag) => {
         is_code = holds_code(tag.name)
@@ -69,7 +67,6 @@ fn Reader.read_text(edit self, source: Str, from: Size) {
 
   var rest = source[from..]
   while not rest.is_empty() {
-    invariant rest.size <= source.size
     invariant if are_in_order(old @glyphs, from) { are_in_order(@glyphs, source.size - rest.size) }
 
     start = source.size - rest.size

@@ -107,10 +107,6 @@ pub fn edits_of(sentence: Sentence, settled: [Word]) -> List<Edit> {
       any each in settled { is_part_of(change, each, sentence) }
     }
 
-    invariant every each in settled[..at] {
-      if is_respelled(each, sentence) { are_replaced(edits, each.from, each.to, sentence) }
-    }
-
     edits.append(edits_for(sentence, word))
   }
 
@@ -134,21 +130,12 @@ fn edits_for(sentence: Sentence, word: Word) -> List<Edit> {
 
   kept = kept_spaces(sentence, word)
   for index in word.from..word.to {
-    invariant are_in_order(
-      edits,
-      sentence.places[word.from].start,
-      if index == word.from { 0 } else { sentence.places[index - 1].spaces_end },
-    )
-
     invariant are_replaced(edits, word.from, index, sentence)
     invariant every change in edits {
       change.text == "" and any i in word.from..index {
         sentence.places[i].start <= change.glyph < sentence.places[i].spaces_end
       }
     }
-
-    invariant index == word.from
-      or edits.size > 0 and edits[0].glyph == sentence.places[word.from].start
 
     place = sentence.places[index]
     end = if kept == index { place.end } else { place.spaces_end }
@@ -207,7 +194,6 @@ fn apply(sentence: Sentence, edits: [Edit]) -> List<Text> {
   var texts = List<Text>(), copied = 0, applied = 0
   for at, piece_end in sentence.piece_ends {
     invariant texts.size == at and 0 <= applied <= edits.size
-    invariant end_of(sentence, edits, applied) <= copied <= sentence.source.size
     invariant texts.join("") == spliced(sentence, edits, applied, copied)
     invariant if at > 0 {
       sentence.piece_ends[at - 1] <= copied
@@ -217,7 +203,6 @@ fn apply(sentence: Sentence, edits: [Edit]) -> List<Text> {
 
     var text = ""
     while edits.get(applied) is some(change) and sentence.glyphs[change.glyph].start < piece_end {
-      invariant 0 <= applied <= edits.size
       invariant end_of(sentence, edits, applied) <= copied <= sentence.source.size
       invariant texts.join("") + text == spliced(sentence, edits, applied, copied)
 

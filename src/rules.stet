@@ -128,15 +128,6 @@ spec fn Rules.has_vowel_first(self, key: Str) -> Bool {
   @vowels.has(initial) or unaccented is some(letter) and @vowels.has(letter)
 }
 
-internal proof fn Rules.nothing_elides_before(self, next_key: Str) {
-  require @lists_as_blocking(next_key)
-  claim every key: Text {
-    every form: Form { not @elides_to(key, next_key, form) }
-  }
-
-  prove @is_blocked(next_key)
-}
-
 // Checks a language's rules. Where several fit the same words, the first one listed applies.
 //
 // `vowels` has the letters that words elide before, and each stands for its accented forms too.

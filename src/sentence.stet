@@ -143,8 +143,6 @@ pub fn read(pieces: [Piece]) -> Sentence {
   var source = "", piece_ends = List<Size>()
   for at, piece in pieces {
     invariant source == text_of(pieces[..at]) and piece_ends.size == at
-    invariant are_rising(piece_ends) and every end in piece_ends { end <= source.size }
-    invariant every i, end in piece_ends { end == text_of(pieces[..i + 1]).size }
 
     source.add(piece.text())
     piece_ends.push(source.size)
@@ -202,7 +200,6 @@ fn Sentence.role_at(self, place: Place, pieces: [Piece]) -> Role {
   claim @has_right_role(place, result, pieces)
 
   first = @piece_of(place.start)
-  prove if first < pieces.size { @is_in_piece(place.start, first) }
   for at in place.start..place.end {
     invariant every done in place.start..at {
       every i in 0..pieces.size {
@@ -220,7 +217,6 @@ fn Sentence.role_at(self, place: Place, pieces: [Piece]) -> Role {
         }
       }
 
-      prove if @piece_at(byte) < pieces.size { @is_in_piece(at, @piece_at(byte)) }
       if is_marked(pieces[first]) or is_marked(pieces[@piece_at(byte)]) { return :protected }
     }
   }

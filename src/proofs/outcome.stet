@@ -10,8 +10,6 @@ pub proof fn elision_is_justified(
 ) {
   require is_justified(word, next_key, read, rules), rules.elides_to(word.key, next_key, form)
   claim can_make(form.key, word.from, word.to, next_key, read, rules)
-
-  prove is_form_of(form.key, word.key, next_key, rules)
 }
 
 pub proof fn merge_is_justified(
@@ -48,13 +46,6 @@ pub proof fn merge_ignores_next(
   require not is_merged(second), not rules.has_elision(read[second.from].key)
   claim every other: Text? {
     can_make(form.key, first.from, second.to, other, read, rules)
-  }
-
-  prove second.key == read[second.from].key
-  prove every other: Text? {
-    can_make(form.key, first.from, second.to, other, read, rules)
-  } by {
-    merge_is_justified(first, second, form, other, read, rules)
   }
 }
 
@@ -135,7 +126,6 @@ proof fn listed_word_blocks(key: Text, from: Int, to: Int, next: Text, read: [Wo
   decreases to - from
   claim can_make(key, from, to, none, read, rules)
 
-  rules.nothing_elides_before(next)
   prove every cut in from + 1..to {
     every rule in rules.merges {
       if can_make(rule.second_key, cut, to, next, read, rules) {

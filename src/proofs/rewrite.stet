@@ -37,10 +37,8 @@ proof fn spliced_is_woven(sentence: Sentence, edits: [Edit], applied: Int, count
   if count == 0 { return }
   if applied > 0 and edits[applied - 1].glyph == count - 1 {
     spliced_is_woven(sentence, edits, applied - 1, count - 1)
-    prove spelling_of(sentence, edits, count - 1) == edits[applied - 1].text
   } else {
     spliced_is_woven(sentence, edits, applied, count - 1)
-    prove every change in edits { change.glyph != count - 1 }
   }
 }
 
