@@ -1,6 +1,7 @@
 # Notes
 
 ## Open questions about the spec
+- **Which wins, a second pass or a name inside a value?** In `de {les De Angelis}`, the merge leaves "De" at the start of its value, where a second pass would elide it. The spec says that a second pass changes nothing, so it elides at once, and the result is "des D'Angelis". Marking the name as protected avoids that.
 - **What is a meeting point?** Taken as a place where two pieces meet, and not as every pair of words. Only a small word at the start or end of a piece elides, or merges into the word before it. So `de le {ami}` and `de {le ami}` are both fixed, while "Merci de le dire" in the middle of a template is left as its author wrote it.
 - **What does a second pass get?** Plain text can't carry the marks for pronouns and titles. So both readings hold: the resolved pieces can be resolved again, and so can the whole text as one fixed piece.
 - **What if the tags weren't balanced to begin with?** They come back as they were. Refusing them would refuse valid HTML such as a lone `<li>`, and plain text such as `Anne <anne@example.org>`.
@@ -15,14 +16,15 @@
 6. No meeting point is missed, and nothing else is touched: only the small words that my rules name, and the spaces after them.
 
 ## Other rules
-- A capitalized word that isn't the first of its inserted value is taken as part of a name, and never changes. So "{Jack Ma} a écrit" doesn't become "Jack Mon a écrit".
-- A word that's only partly inside a pronoun or a protected piece never changes.
+- A capitalized word that isn't the first of its inserted value is taken as part of a name, and doesn't change unless a merge leaves it first. So "{Jack Ma} a écrit" doesn't become "Jack Mon a écrit".
+- A word that's only partly inside a pronoun or a protected piece never changes, even if that part is just some of a character reference.
 - The first word of a sentence is at a meeting point unless its piece is fixed.
 - An empty value is skipped, so the words on either side of it meet.
 - A hyphenated word, an address and a hashtag are each one word, so nothing changes in "prends-le" or "example.de". An exception also matches the first part of such a word, as "haute" does in "Haute-Savoie".
 - A whole word beats a `*` entry of the same length, and a tie between the two lists of exceptions blocks elision.
 - Straight and curly apostrophes match each other. A new word has the one that its rule was written with.
 - A merged word stands where its first word was, and may then elide or merge again. Tags that held only the second word are kept, empty.
+- A merge puts the word after it at a meeting point. If that word then changes, the words before it are settled against its new spelling, even if they no longer merge.
 - A merged word takes its first word's capitals. After a lone capital, as in "À LE", it's all capitals if the second word was.
 - Words don't merge across a quotation mark, since "de « Le Monde »" quotes the name as it is.
 - A single newline is a space. Invisible characters, such as soft hyphens and direction marks, are skipped and kept.

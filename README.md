@@ -32,7 +32,7 @@ demo/main.stet is a longer program, and demo/french.stet has fuller French rules
 | `:pronoun(text)` | The "le" in "merci de le dire" | Elide, and never merge |
 | `:protected(text)` | A title or a person's name, as in "de Les Misérables" | Never change |
 
-- **Only the words where pieces meet are fixed.** The first or last word of a piece may elide, or merge into the word before it. The rest stays as it was written.
+- **Only the words where pieces meet are fixed.** The first or last word of a piece may elide, or merge into the word before it, and so may a word that a merge leaves first. The rest stays as it was written.
 - **Write the full forms,** "de le" and not "du" or "de l'". A word is never expanded again.
 - **Every piece is HTML, and nothing is escaped for you.** Escape an untrusted value before you insert it. References such as `&nbsp;` and `&Eacute;` are understood.
 - Words meet across inline tags, unknown tags, comments and numbered tags such as `<0>`. They don't meet across `<br>`, a block, an image, a blank line or punctuation. Elision also reaches past an opening quotation mark, as in "d'« Antigone »".
@@ -51,15 +51,33 @@ Each argument of `Rules.new` is optional. It fails with a `RuleError` if a rule 
 Where several elisions or merges fit, the first one listed applies.
 
 ## What's proved
-These hold for any rules and any sentence, once it has been split into words:
-- Two words merge only when neither could still elide.
-- No word of a pronoun or a protected title merges, and no protected word is respelled.
+These hold for any rules and any pieces, whenever the call returns.
+
+Of the text that comes back (the claims are in elision.stet and src/rewrite.stet):
+- Everything that was read as markup comes back unchanged and in order, and each piece keeps its mark.
+- The only characters that change are those of small words that the rules name, and the spaces after them.
+- No word changes if any of it is in a protected piece. No word merges if any of it is in a pronoun.
+- A word that was given a new spelling is written where it began, and nothing is left of the old one.
+- A lone fixed piece comes back as it is, so a second pass over the text changes nothing.
+
+Of the words that come out, before they're written back (src/settle.stet):
+- Each is a word that was read, or what the rules make of some neighbors. None is lost or moved, and where several rules fit, the first applies.
+- Elision comes before merging. If a word can elide before the word that comes out after it, it doesn't merge into the word before, unless a rule merges its elided form.
 - Nothing elides before a word that's listed in full in `blocks_elision`.
-- Each word is accounted for once and in order, by itself or as part of a merged word.
-- Resolving the words always ends. No rule then applies at any meeting point, so resolving those words again changes nothing.
+- No meeting point is missed: at each one that was found, no rule still applies. That's stated from the lists of rules, vowels and exceptions, and not with the code that applies them.
+- Settling the words always ends, and settling them again changes nothing.
+
+`Rules.new` drops no elision, merge or fully listed blocking word, and keeps the rules in order.
+
+The proofs take as given how the text was split into markup and words, which words are at a meeting point, what counts as a letter, and which spellings are the same word. They also assume the claims of Stet's `std`, `html` and `unicode`.
 
 ## What's only tested
-- Reading the rules, the markup and the words, and writing the words back. So it's tested, on generated sentences with broken markup, that tags come back unchanged and that a second pass over the resulting pieces or text changes nothing.
-- Which words are at a meeting point and which rule applies there, against a plain model and examples in four languages.
-- Capitals, spacing, and exceptions that end in `*`.
-- That time grows in step with the text, up to 3 MB. That takes about half a second and 300 MB.
+- Telling markup from text, and that a new spelling never makes or breaks a tag. On generated sentences with broken markup and tangled rules, a second reader finds the same tags, numbered tags, comments, scripts and invisible characters, in the same order.
+- Splitting the text into words, and finding the meeting points, quotation marks and breaks. That's compared with a plain model, with and without markup, and with examples in four languages.
+- That a second pass over the resulting pieces changes nothing, since they have to be read again.
+- Spelling out a new word with its capitals, which spaces stay, and which piece gets the new text.
+- The rest of reading the rules, including which ones are refused, and comparing words whatever their case or apostrophe.
+- That time grows in step with the text, up to 3 MB under the demo's French rules. That takes about half a second and 300 MB. Time can be quadratic under rules where the same word can elide and then merge again and again.
+
+## What's checked at run time
+Some indexes and slices, and that the HTML tokenizer only moves forward. A bug there would panic. So it's only tested that `resolve` never panics, and that reading the text ends.

@@ -96,6 +96,12 @@ test "the end of a name isn't taken for a small word" {
   expect filled("[Le] [ami]") == "L'ami"
 }
 
+test "a word that a merge leaves at the start of its value changes now, and not on a second pass" {
+  expect filled("près de [les De Angelis]") == "près des D'Angelis"
+  expect resolved([:fixed("près de "), :inserted("les "), :protected("De Angelis")])
+    == "près des De Angelis"
+}
+
 test "a protected title doesn't elide, but the word before it does" {
   expect resolved([:fixed("de "), :protected("Antigone")]) == "d'Antigone"
   expect resolved([:protected("Le"), :fixed(" a écrit")]) == "Le a écrit"
