@@ -66,45 +66,60 @@ spec fn are_in_order(edits: [Edit], from: Int, to: Int) -> Bool {
   }
 }
 
+spec fn stand_for_its_words(settled: [Word], sentence: Sentence) -> Bool {
+  covers(settled, sentence.places.size)
+    and every word in settled { word.from < word.to <= sentence.places.size }
+}
+
+// The claims here say `if is_valid`, since every importer would have to prove a `proved require`.
 pub fn rewrite(pieces: [Piece], sentence: Sentence, settled: [Word]) -> List<Piece> {
-  proved require sentence.is_read_from(pieces), covers(settled, sentence.words.size)
-  proved require every word in settled { word.from < word.to <= sentence.words.size }
+  spec is_valid = sentence.is_read_from(pieces) and stand_for_its_words(settled, sentence)
 
   // All the markup comes back, unchanged and in order.
-  claim text_of(result) == woven(sentence, edits_of(sentence, settled), sentence.glyphs.size)
+  claim if is_valid {
+    text_of(result) == woven(sentence, edits_of(sentence, settled), sentence.glyphs.size)
+  }
+
   claim result.size == pieces.size and every i, piece in pieces { result[i].has_mark_of(piece) }
 
   texts = apply(sentence, edits_of(sentence, settled))
   resolved = List.filled_by(pieces.size, index => pieces[index].with_text(texts[index]))
-  proof pieces_join(resolved, texts)
+  proof if is_valid { pieces_join(resolved, texts) }
   resolved
 }
 
 pub fn edits_of(sentence: Sentence, settled: [Word]) -> List<Edit> {
-  proved require are_laid_out(sentence.places, sentence.glyphs),
-    covers(settled, sentence.places.size)
-  proved require every word in settled { word.from < word.to <= sentence.places.size }
-  claim are_in_order(result, 0, sentence.glyphs.size)
+  spec is_valid =
+    are_laid_out(sentence.places, sentence.glyphs) and stand_for_its_words(settled, sentence)
+  claim if is_valid { are_in_order(result, 0, sentence.glyphs.size) }
 
   // The words that were respelled are written, and nothing else is.
-  claim every change in result {
-    any word in settled { is_part_of(change, word, sentence) }
+  claim if is_valid {
+    every change in result {
+      any word in settled { is_part_of(change, word, sentence) }
+    }
   }
 
-  claim every word in settled {
-    if is_respelled(word, sentence) { are_replaced(result, word.from, word.to, sentence) }
+  claim if is_valid {
+    every word in settled {
+      if is_respelled(word, sentence) { are_replaced(result, word.from, word.to, sentence) }
+    }
   }
 
   var edits = List<Edit>()
   for at, word in settled {
-    invariant are_in_order(
-      edits,
-      0,
-      if at == 0 { 0 } else { sentence.places[settled[at - 1].to - 1].spaces_end },
-    )
+    invariant if is_valid {
+      are_in_order(
+        edits,
+        0,
+        if at == 0 { 0 } else { sentence.places[settled[at - 1].to - 1].spaces_end },
+      )
+    }
 
-    invariant every change in edits {
-      any each in settled { is_part_of(change, each, sentence) }
+    invariant if is_valid {
+      every change in edits {
+        any each in settled { is_part_of(change, each, sentence) }
+      }
     }
 
     edits.append(edits_for(sentence, word))
@@ -115,25 +130,31 @@ pub fn edits_of(sentence: Sentence, settled: [Word]) -> List<Edit> {
 
 // The new spelling goes where the first of the words that it stands for began.
 fn edits_for(sentence: Sentence, word: Word) -> List<Edit> {
-  proved require are_laid_out(sentence.places, sentence.glyphs),
-    word.from < word.to <= sentence.places.size
-  claim are_in_order(
-    result,
-    sentence.places[word.from].start,
-    sentence.places[word.to - 1].spaces_end,
-  )
-  claim every change in result { is_part_of(change, word, sentence) }
-  claim if is_respelled(word, sentence) { are_replaced(result, word.from, word.to, sentence) }
+  spec is_valid =
+    are_laid_out(sentence.places, sentence.glyphs) and word.from < word.to <= sentence.places.size
+  claim if is_valid {
+    are_in_order(result, sentence.places[word.from].start, sentence.places[word.to - 1].spaces_end)
+  }
+
+  claim if is_valid {
+    every change in result { is_part_of(change, word, sentence) }
+  }
+
+  claim if is_valid and is_respelled(word, sentence) {
+    are_replaced(result, word.from, word.to, sentence)
+  }
 
   var edits = List<Edit>()
   if word.to == word.from + 1 and word.text == sentence.words[word.from].text { return edits }
 
   kept = kept_spaces(sentence, word)
   for index in word.from..word.to {
-    invariant are_replaced(edits, word.from, index, sentence)
-    invariant every change in edits {
-      change.text == "" and any i in word.from..index {
-        sentence.places[i].start <= change.glyph < sentence.places[i].spaces_end
+    invariant if is_valid { are_replaced(edits, word.from, index, sentence) }
+    invariant if is_valid {
+      every change in edits {
+        change.text == "" and any i in word.from..index {
+          sentence.places[i].start <= change.glyph < sentence.places[i].spaces_end
+        }
       }
     }
 
@@ -142,19 +163,23 @@ fn edits_for(sentence: Sentence, word: Word) -> List<Edit> {
     spec before = edits
     for glyph in place.start..end {
       invariant edits.size == before.size + glyph - place.start
-      invariant every i, change in edits {
-        if i < before.size {
-          change == before[i]
-        } else {
-          change.glyph == place.start + i - before.size and change.text == ""
+      invariant if is_valid {
+        every i, change in edits {
+          if i < before.size {
+            change == before[i]
+          } else {
+            change.glyph == place.start + i - before.size and change.text == ""
+          }
         }
       }
 
       edits.push(Edit { glyph })
     }
 
-    prove every glyph in place.start..place.end {
-      edits[before.size + glyph - place.start].glyph == glyph
+    prove if is_valid {
+      every glyph in place.start..place.end {
+        edits[before.size + glyph - place.start].glyph == glyph
+      }
     }
   }
 
@@ -185,17 +210,19 @@ fn takes_its_space(sentence: Sentence, place: Place) -> Bool {
 // Returns the new text of each piece. The edits are in order, and a glyph's new text goes to the
 // piece that the glyph starts in.
 fn apply(sentence: Sentence, edits: [Edit]) -> List<Text> {
-  proved require markup.are_in_order(sentence.glyphs, sentence.source.size)
-  proved require are_in_order(edits, 0, sentence.glyphs.size)
-  proved require (sentence.piece_ends.last() else 0) == sentence.source.size
+  spec is_valid = markup.are_in_order(sentence.glyphs, sentence.source.size)
+    and are_in_order(edits, 0, sentence.glyphs.size)
+    and (sentence.piece_ends.last() else 0) == sentence.source.size
   claim result.size == sentence.piece_ends.size
-  claim result.join("") == woven(sentence, edits, sentence.glyphs.size)
+  claim if is_valid {
+    result.join("") == woven(sentence, edits, sentence.glyphs.size)
+  }
 
   var texts = List<Text>(), copied = 0, applied = 0
   for at, piece_end in sentence.piece_ends {
     invariant texts.size == at and 0 <= applied <= edits.size
-    invariant texts.join("") == spliced(sentence, edits, applied, copied)
-    invariant if at > 0 {
+    invariant if is_valid { texts.join("") == spliced(sentence, edits, applied, copied) }
+    invariant if is_valid and at > 0 {
       sentence.piece_ends[at - 1] <= copied
         and (applied == edits.size
           or sentence.glyphs[edits[applied].glyph].start >= sentence.piece_ends[at - 1])
@@ -203,8 +230,13 @@ fn apply(sentence: Sentence, edits: [Edit]) -> List<Text> {
 
     var text = ""
     while edits.get(applied) is some(change) and sentence.glyphs[change.glyph].start < piece_end {
-      invariant end_of(sentence, edits, applied) <= copied <= sentence.source.size
-      invariant texts.join("") + text == spliced(sentence, edits, applied, copied)
+      invariant if is_valid {
+        end_of(sentence, edits, applied) <= copied <= sentence.source.size
+      }
+
+      invariant if is_valid {
+        texts.join("") + text == spliced(sentence, edits, applied, copied)
+      }
 
       glyph = sentence.glyphs[change.glyph]
       text.add(sentence.source[copied..glyph.start])
@@ -222,6 +254,9 @@ fn apply(sentence: Sentence, edits: [Edit]) -> List<Text> {
     texts.push(text)
   }
 
-  proof spliced_is_woven(sentence, edits, edits.size, sentence.glyphs.size)
+  proof if is_valid {
+    spliced_is_woven(sentence, edits, edits.size, sentence.glyphs.size)
+  }
+
   texts
 }

@@ -144,6 +144,9 @@ pub fn read(pieces: [Piece]) -> Sentence {
   for at, piece in pieces {
     invariant source == text_of(pieces[..at]) and piece_ends.size == at
 
+    // This is what lets `piece_at` find a piece by binary search.
+    invariant are_rising(piece_ends) and every end in piece_ends { end <= source.size }
+
     source.add(piece.text())
     piece_ends.push(source.size)
   }
@@ -167,9 +170,6 @@ fn Sentence.piece_at(self, byte: Size) -> Size {
 }
 
 fn Sentence.word_at(self, index: Size, pieces: [Piece]) -> Word {
-  proved require are_rising(@piece_ends), @piece_ends.size == pieces.size
-  proved require markup.are_in_order(@glyphs, @source.size), are_laid_out(@places, @glyphs)
-
   place = @places[index]
   var text = ""
   for glyph in @glyphs[place.start..place.end] { text.push_char(glyph.char) }
@@ -195,25 +195,31 @@ fn Sentence.word_at(self, index: Size, pieces: [Piece]) -> Word {
 // A word that's only partly in a marked piece is protected, since respelling it would lose the
 // mark. That part may be less than a glyph, as when a piece starts inside "&agrave;".
 fn Sentence.role_at(self, place: Place, pieces: [Piece]) -> Role {
-  proved require are_rising(@piece_ends), @piece_ends.size == pieces.size
-  proved require markup.are_in_order(@glyphs, @source.size), place.start < place.end <= @glyphs.size
-  claim @has_right_role(place, result, pieces)
+  spec is_valid = are_rising(@piece_ends)
+    and @piece_ends.size == pieces.size
+    and markup.are_in_order(@glyphs, @source.size)
+    and place.start < place.end <= @glyphs.size
+  claim if is_valid { @has_right_role(place, result, pieces) }
 
   first = @piece_of(place.start)
   for at in place.start..place.end {
-    invariant every done in place.start..at {
-      every i in 0..pieces.size {
-        if i != first and @is_in_piece(done, i) {
-          not is_marked(pieces[first]) and not is_marked(pieces[i])
+    invariant if is_valid {
+      every done in place.start..at {
+        every i in 0..pieces.size {
+          if i != first and @is_in_piece(done, i) {
+            not is_marked(pieces[first]) and not is_marked(pieces[i])
+          }
         }
       }
     }
 
     glyph = @glyphs[at]
     for byte in max(glyph.start, @piece_ends[first])..glyph.end {
-      invariant every i in first + 1..pieces.size {
-        if @is_in_piece(at, i) and max(glyph.start, @piece_ends[i - 1]) < byte {
-          not is_marked(pieces[first]) and not is_marked(pieces[i])
+      invariant if is_valid {
+        every i in first + 1..pieces.size {
+          if @is_in_piece(at, i) and max(glyph.start, @piece_ends[i - 1]) < byte {
+            not is_marked(pieces[first]) and not is_marked(pieces[i])
+          }
         }
       }
 
