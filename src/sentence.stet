@@ -262,12 +262,7 @@ fn places_of(glyphs: [Glyph]) -> List<Place> {
     start = at
     end = word_end(glyphs, start)
     at = end
-    while continuation(glyphs, at) is some(char) and char.is_space() {
-      invariant end <= at <= glyphs.size
-        and every space in end..at { glyphs[space].char.is_space() }
-
-      at += 1
-    }
+    while continuation(glyphs, at) is some(char) and char.is_space() { at += 1 }
 
     places.push(Place { start, end, spaces_end: at })
   }
