@@ -90,6 +90,17 @@ test "words that don't meet are left alone" {
   expect filled(template) == template.replace("[", "").replace("]", "")
 }
 
+test "part of a word or an address isn't taken for a small word" {
+  template = each(
+    "[La novel·la] és bona",
+    "[citoyen·ne] à Paris",
+    "[https://example.org/?q=tour+de] est ouvert",
+    "de [le+ami@example.org]",
+  )
+
+  expect filled(template) == template.replace("[", "").replace("]", "")
+}
+
 test "the end of a name isn't taken for a small word" {
   expect filled("[Minh Le] a écrit à [Jack Ma] hier") == "Minh Le a écrit à Jack Ma hier"
   expect filled("[près de] [Orléans]") == "près d'Orléans"
