@@ -22,7 +22,7 @@ fn resolved(pieces: [Piece]) -> Text {
   text
 }
 
-fn filled(template: Str) -> Text { resolved(pieces_of(template)) }
+pub fn filled(template: Str) -> Text { resolved(pieces_of(template)) }
 
 test "a small word elides before a vowel" {
   expect filled("Je viens de [Orléans].") == "Je viens d'Orléans."
