@@ -20,7 +20,8 @@
 - A word that's only partly inside a pronoun or a protected piece never changes, even if that part is just some of a character reference.
 - The first word of a sentence is at a meeting point unless its piece is fixed.
 - An empty value is skipped, so the words on either side of it meet.
-- A hyphenated word, an address and a hashtag are each one word, so nothing changes in "prends-le" or "example.de". An exception also matches the first part of such a word, as "haute" does in "Haute-Savoie".
+- A hyphenated word, an address and a hashtag are each one word, and so are letters that a middle dot or ASCII punctuation joins with no space, apart from a quotation mark, an apostrophe or a `>`. So nothing changes in "prends-le", "example.de", "novel·la", "le(s)" or "oui,de".
+- An exception also matches the first part of a compound word, as "haute" does in "Haute-Savoie".
 - A whole word beats a `*` entry of the same length, and a tie between the two lists of exceptions blocks elision.
 - Straight and curly apostrophes match each other. A new word has the one that its rule was written with.
 - A merged word stands where its first word was, and may then elide or merge again. Tags that held only the second word are kept, empty.

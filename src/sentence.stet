@@ -275,11 +275,14 @@ fn word_end(glyphs: [Glyph], start: Size) -> Size {
   claim start < result <= glyphs.size
 
   var end = start + 1
-  if not is_in_word(glyphs, start) { return end }
+  if not starts_word(glyphs, start) { return end }
   while continuation(glyphs, end) is some(char) {
     if spelling.is_apostrophe(char) { return end + 1 }
-    if not is_in_word(glyphs, end) { break }
-    end += 1
+
+    var at = end
+    while continuation(glyphs, at) is some(symbol) and is_inner_symbol(symbol) { at += 1 }
+    if not (continuation(glyphs, at) is some(next) and is_word_character(next)) { break }
+    end = at + 1
   }
 
   end
@@ -291,7 +294,8 @@ fn continuation(glyphs: [Glyph], at: Int) -> Char? {
   if glyph.follows_break { none } else { glyph.char }
 }
 
-fn is_in_word(glyphs: [Glyph], at: Size) -> Bool {
+// A dot can start a word, as in the domain ".de".
+fn starts_word(glyphs: [Glyph], at: Size) -> Bool {
   is_word_character(glyphs[at].char) or glyphs[at].char == '.' and touches_word(glyphs, at)
 }
 
@@ -309,4 +313,11 @@ fn touches_word(glyphs: [Glyph], at: Size) -> Bool {
 fn is_word_character(char: Char) -> Bool {
   spelling.is_alphanumeric(char)
     or char is '-' | '\u{2010}' | '\u{2011}' | '_' | '/' | '\\' | '@' | '#' | '=' | '<' | '&'
+}
+
+// These are only part of a word if it goes on right after them, as in "novel·la" or "?q=tour+de".
+fn is_inner_symbol(char: Char) -> Bool {
+  is_in_address = char is '.' | ',' | ':' | ';' | '?' | '!' | '+' | '*' | '%' | '$' | '~' | '^'
+    | '`' | '|' | '(' | ')' | '[' | ']' | '{' | '}'
+  is_in_address or char is '·' | '•' | '‧' | '∙' | '⋅' | '⸱' | '・'
 }

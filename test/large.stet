@@ -46,6 +46,11 @@ fn main() {
     [:fixed("de{" <b>".repeat(count)}"), :inserted("Anne")],
     "d'{"<b>".repeat(count)}Anne",
   )
+  check(
+    "many symbols",
+    [:fixed("de "), :inserted("a{"(.".repeat(count)}")],
+    "d'a{"(.".repeat(count)}",
+  )
   for broken in ["&a", "&#1", "<1", "<a b", "«"] {
     check("a run of {broken}", [:inserted(broken.repeat(count))], broken.repeat(count))
   }

@@ -48,6 +48,8 @@ const clutter: List<Text> = [
   ".",
   ",",
   "-",
+  "·",
+  "(",
   "\u{2068}",
   "\u{301}",
 ]
