@@ -42,6 +42,12 @@ test "a listed word blocks elision" {
   expect filled("de [<b>H</b>ollande]") == "de <b>H</b>ollande"
 }
 
+test "a superscript doesn't make another word of the one that it's on" {
+  expect filled("de [Le Havre]<sup>1</sup>") == "du Havre<sup>1</sup>"
+  expect filled("de [Hollande]<sup>MD</sup>") == "de Hollande<sup>MD</sup>"
+  expect filled("M<sup>e</sup> [Antoine]") == "M<sup>e</sup> Antoine"
+}
+
 test "an elided word keeps its capitals" {
   expect filled("De [Orléans] à Paris") == "D'Orléans à Paris"
   expect filled("Oui. De [Orléans]") == "Oui. D'Orléans"
