@@ -30,3 +30,40 @@ test "a small word still changes after a symbol that isn't inside a word" {
   end = each("?", ".", ")", ", a", "?) a", "—a", "?<br>a")
   expect filled("à [lequel]{end}") == "auquel{end}"
 }
+
+// Each way to cut a word in two.
+fn halves(word: Str) -> List<(Text, Text)> {
+  List.filled_by(word.char_count() - 1, at => {
+    start = word.first_chars(at + 1)
+    (copy start, copy word[start.size..])
+  })
+}
+
+test "a listed word blocks elision, whatever is raised or lowered in it or after it" {
+  tag = each("sup", "sub")
+  note = each("1", "12", "a", "MD", "[3]", "note 4", `<a href="#5">5</a>`)
+  for word in ["Hongrie", "hibou", "huitième", "onze"] {
+    raised_ends = halves(word).map(((start, end)) => "{start}<{tag}>{end}</{tag}>")
+    for written in raised_ends + [word] {
+      for value in [written, "{written}<{tag}>{note}</{tag}>"] {
+        expect elision.resolve([:fixed("de le "), :inserted(value)], french.rules()) == "du {value}"
+      }
+    }
+  }
+}
+
+test "a word whose end is raised or lowered is an abbreviation, and not a small word" {
+  tag = each("sup", "sub")
+  for (start, end) in small_words.flat_map(word => halves(word)) {
+    written = "{start}<{tag}>{end}</{tag}>"
+    expect filled("à [{written}] il") == "à {written} il"
+    expect filled("{written} [le chat]") == "{written} le chat"
+  }
+}
+
+test "small words still change inside a superscript, and before a word that has one" {
+  expect filled("<sup>de [le ami]</sup>") == "<sup>de l'ami</sup>"
+  expect filled("de <sup>[le chat]</sup>") == "du <sup>chat</sup>"
+  expect filled("d<sup></sup>e [Anne]<sup>1</sup>") == "d'<sup></sup>Anne<sup>1</sup>"
+  expect filled("si [il]<sup>1</sup>") == "s'il<sup>1</sup>"
+}
