@@ -10,9 +10,11 @@ pub data Glyph {
   end: Size,
   // Whether a tag that parts words, such as <br> or </p>, lies between it and the glyph before.
   follows_break: Bool,
+  // Whether it's the first in a <sup> or a <sub>.
+  leaves_baseline: Bool,
 }
 
-type Reader { glyphs: List<Glyph> = [], has_break: Bool = false }
+type Reader { glyphs: List<Glyph> = [], has_break: Bool = false, leaves_baseline: Bool = false }
 
 // Each has some of the source's first `size` bytes, and no two overlap.
 pub spec fn are_in_order(glyphs: [Glyph], size: Int) -> Bool {
@@ -29,12 +31,14 @@ pub fn glyphs_of(source: Str) -> List<Glyph> {
     match token {
       :start(tag) => {
         is_code = holds_code(tag.name)
+        if is_off_baseline(tag.name) { reader.leaves_baseline = true }
         if tag.is_self_closing and tag.name != "wbr" or parts_words(tag.name) {
           reader.has_break = true
         }
       }
       :end(name) => {
         is_code = false
+        if is_off_baseline(name) { reader.leaves_baseline = false }
         if parts_words(name) { reader.has_break = true }
       }
       :text(_) => if not is_code { reader.read_text(source[..tokens.position], start) }
@@ -48,6 +52,8 @@ pub fn glyphs_of(source: Str) -> List<Glyph> {
 }
 
 fn holds_code(tag_name: Str) -> Bool { tag_name is "script" | "style" }
+
+fn is_off_baseline(tag_name: Str) -> Bool { tag_name is "sup" | "sub" }
 
 fn parts_words(tag_name: Str) -> Bool {
   appearance.separates_words(tag_name) or holds_code(tag_name) or is_object(tag_name)
@@ -81,8 +87,16 @@ fn Reader.read_text(edit self, source: Str, from: Size) {
 
     // Soft hyphens and the direction marks that formatters put around values are as good as markup.
     if unicode.is_default_ignorable(char) { continue }
-    @glyphs.push(Glyph { char, start, end: start + size, follows_break: @has_break })
+    @glyphs.push(Glyph {
+      char,
+      start,
+      end: start + size,
+      follows_break: @has_break,
+      leaves_baseline: @leaves_baseline,
+    })
+
     @has_break = false
+    @leaves_baseline = false
   }
 }
 

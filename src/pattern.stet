@@ -13,15 +13,29 @@ pub spec fn Pattern.is_exactly(self, word_key: Str) -> Bool { @key == word_key a
 
 // What `matches` has to answer. It's written separately, so that a slip can't change both.
 pub spec fn Pattern.covers(self, word_key: Str) -> Bool {
+  (base, script) = word_key.cut(spelling.script_mark)
+  @covers_as_spelled(word_key) or script is some(end) and @covers_as_spelled(base + end)
+}
+
+spec fn Pattern.covers_as_spelled(self, word_key: Str) -> Bool {
   rest = word_key.strip_prefix(@key) else return false
   @is_prefix or not (spelling.initial_of(rest) is some(char) and spelling.is_alphanumeric(char))
 }
 
 pub spec fn Pattern.fit(self) -> (Size, Bool) { (@key.size, not @is_prefix) }
 
-// A whole word also matches the first part of a compound, as "haute" does in "Haute-Savoie".
+// A superscript may be a note, as in "Havre^1", or the end of the word, as in "IV^e".
 pub fn Pattern.matches(self, word_key: Str) -> Bool {
   claim result == @covers(word_key)
+
+  if @matches_as_spelled(word_key) { return true }
+  (base, some(script)) = word_key.cut(spelling.script_mark) else return false
+  @matches_as_spelled(base + script)
+}
+
+// A whole word also matches the first part of a compound, as "haute" does in "Haute-Savoie".
+fn Pattern.matches_as_spelled(self, word_key: Str) -> Bool {
+  claim result == @covers_as_spelled(word_key)
 
   var rest = word_key.strip_prefix(@key) else return false
   @is_prefix or not (rest.next_char() is some(char) and spelling.is_alphanumeric(char))

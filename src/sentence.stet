@@ -172,7 +172,10 @@ fn Sentence.piece_at(self, byte: Size) -> Size {
 fn Sentence.word_at(self, index: Size, pieces: [Piece]) -> Word {
   place = @places[index]
   var text = ""
-  for glyph in @glyphs[place.start..place.end] { text.push_char(glyph.char) }
+  for glyph in @glyphs[place.start..place.end] {
+    if glyph.leaves_baseline and not text.is_empty() { text.push(spelling.script_mark) }
+    text.push_char(glyph.char)
+  }
 
   piece = @piece_of(place.start)
   is_last = index == @places.size - 1

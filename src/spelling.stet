@@ -1,6 +1,10 @@
 // What words are made of, how they're compared, and how a new spelling takes an old one's capitals.
 import unicode
 
+// Comes before a superscript or a subscript in a word, so that "M<sup>e</sup>" is "M^e" and not
+// "Me".
+pub const script_mark: Ascii = '^'
+
 pub fn is_apostrophe(char: Char) -> Bool { char is '\'' | '’' | 'ʼ' }
 
 pub fn ends_in_apostrophe(word: Str) -> Bool {

@@ -21,6 +21,8 @@ const clutter: List<Text> = [
   "<b>",
   "</b>",
   "<br>",
+  "<sup>",
+  "</sup>",
   "<0>",
   "</0>",
   "<19>",
