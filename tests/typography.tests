@@ -1,11 +1,14 @@
 // Tries every way that a word, a mark or a break can be written. The lists here come from the
 // standards and from usage, and not from the code.
-import elision
+import elision { Elision, Rules }
+import unicode
 import ../demo/french
 import ./french as examples { filled }
 
 const small_words: List<Text> =
   french.elisions.map(rule => rule.word) + ["à", "les", "des", "lequel"]
+
+const hyphens: List<Text> = ["-", "\u{2010}", "\u{2011}"]
 
 // The symbols that RFC 3986 allows in a link and RFC 5322 in an e-mail address, apart from the
 // apostrophe, and then the dots of Catalan and of inclusive French.
@@ -66,4 +69,23 @@ test "small words still change inside a superscript, and before a word that has 
   expect filled("de <sup>[le chat]</sup>") == "du <sup>chat</sup>"
   expect filled("d<sup></sup>e [Anne]<sup>1</sup>") == "d'<sup></sup>Anne<sup>1</sup>"
   expect filled("si [il]<sup>1</sup>") == "s'il<sup>1</sup>"
+}
+
+// The same word in each case, with each encoding of its accents and each kind of hyphen.
+fn spellings(word: Str) -> List<Text> {
+  [copy word, unicode.upper(word), unicode.lower(word)]
+    .flat_map(cased => [unicode.nfc(cased), unicode.nfd(cased)])
+    .flat_map(encoded => hyphens.map(hyphen => encoded.replace("-", hyphen)))
+}
+
+test "an exception matches its word, however either of them is spelled" {
+  de = Elision { word: "de", becomes: "d'" }
+  for entry in spellings("Haute-Saône") + spellings("Haute-Saô*") {
+    blocking = Rules.new("h", [de], blocks_elision: [entry])
+    allowing = Rules.new("", [de], allows_elision: [entry])
+    for value in spellings("Haute-Saône") {
+      expect elision.resolve([:fixed("de "), :inserted(value)], blocking) == "de {value}"
+      expect elision.resolve([:fixed("de "), :inserted(value)], allowing) == "d'{value}"
+    }
+  }
 }
