@@ -24,7 +24,7 @@
 - An exception also matches the first part of a compound word, as "haute" does in "Haute-Savoie".
 - A word that runs on into a `<sup>` or a `<sub>` never changes, so "M<sup>e</sup>" isn't "me". An exception matches it with or without that part, so list "Havre" for "Havre<sup>1</sup>", and "IVe" or "IV" for "IV<sup>e</sup>".
 - A whole word beats a `*` entry of the same length, and a tie between the two lists of exceptions blocks elision.
-- Straight and curly apostrophes match each other. A new word has the one that its rule was written with.
+- Straight and curly apostrophes match each other, and so do plain and non-breaking hyphens. A new word has the one that its rule was written with.
 - A merged word stands where its first word was, and may then elide or merge again. Tags that held only the second word are kept, empty.
 - A merge puts the word after it at a meeting point. If that word then changes, the words before it are settled against its new spelling, even if they no longer merge.
 - A merged word takes its first word's capitals. After a lone capital, as in "À LE", it's all capitals if the second word was.

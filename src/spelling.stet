@@ -18,10 +18,14 @@ pub fn is_alphanumeric(char: Char) -> Bool {
 }
 
 // Two spellings are the same word if their keys are equal. A key ignores case, the style of an
-// apostrophe and how accents are encoded. It keeps the accents themselves, since "à" isn't "a".
+// apostrophe or a hyphen, and how accents are encoded. It keeps the accents, since "à" isn't "a".
 pub fn key_of(word: Str) -> Text {
   if word.is_ascii() { return word.lower_ascii() }
-  unicode.nfc(unicode.fold_full(unicode.nfd(word))).replace("’", "'").replace("ʼ", "'")
+  unicode.nfc(unicode.fold_full(unicode.nfd(word)))
+    .replace("’", "'")
+    .replace("ʼ", "'")
+    .replace("\u{2010}", "-")
+    .replace("\u{2011}", "-")
 }
 
 pub spec fn initial_of(word: [u8]) -> Char? {
