@@ -35,6 +35,10 @@ test "a small word elides before a vowel" {
   expect resolved([]) == ""
 }
 
+test "a rule for certain words doesn't apply before a compound that starts with one" {
+  expect filled("ce [en-tête], et ce [en] est un") == "cet en-tête, et c'en est un"
+}
+
 test "a listed word blocks elision" {
   expect filled("le [hibou] et le [homme]") == "le hibou et l'homme"
   expect filled("le [héros] et la [héroïne]") == "le héros et l'héroïne"
