@@ -24,6 +24,9 @@ test elided {
   "de", ""              => "de"
   "par", "Anne"         => "par"
   "si", "il"            => "s'"
+  "si", "il/elle"       => "s'"
+  "si", "il·elle"       => "s'"
+  "si", "il(s)"         => "s'"
   "si", "elle"          => "si"
   "si", "illustre"      => "si"
   "si", "Yves"          => "si"
@@ -58,6 +61,19 @@ test "the order of the exceptions doesn't matter" {
 
 test "a vowel may be listed as a capital" {
   expect Rules.new("A", [Elision { word: "de", becomes: "d'" }]).elided("de", "ami") is not none
+}
+
+test "a rule for certain words applies before just those, and those that a * covers" {
+  stems: List<Text> = ["a", "b", "ab"]
+  words = stems + stems.flat_map(first => stems.flat_map(last => [first + last, "{first}-{last}"]))
+  for entry in words {
+    whole = Rules.new(elisions: [Elision { word: "si", becomes: "s'", only_before: [entry] }])
+    start = Rules.new(elisions: [Elision { word: "si", becomes: "s'", only_before: ["{entry}*"] }])
+    for word in words {
+      expect (whole.elided("si", word) is not none) == (word == entry)
+      expect (start.elided("si", word) is not none) == word.starts_with(entry)
+    }
+  }
 }
 
 test "a blocking word also blocks a rule that names it" {
