@@ -1,4 +1,4 @@
-// A word in a list of exceptions: either a whole word, or with a final * the start of one.
+// A word in one of the rules' lists: either a whole word, or with a final * the start of one.
 import ./spelling
 
 pub type Pattern { key: Text, is_prefix: Bool }
@@ -22,6 +22,10 @@ spec fn Pattern.covers_as_spelled(self, word_key: Str) -> Bool {
   @is_prefix or not (spelling.initial_of(rest) is some(char) and spelling.is_alphanumeric(char))
 }
 
+pub spec fn Pattern.covers_whole(self, word_key: Str) -> Bool {
+  @covers(word_key) and (@is_prefix or not word_key.starts_with(@key + "-"))
+}
+
 pub spec fn Pattern.fit(self) -> (Size, Bool) { (@key.size, not @is_prefix) }
 
 // A superscript may be a note, as in "Havre^1", or the end of the word, as in "IV^e".
@@ -39,6 +43,14 @@ fn Pattern.matches_as_spelled(self, word_key: Str) -> Bool {
 
   var rest = word_key.strip_prefix(@key) else return false
   @is_prefix or not (rest.next_char() is some(char) and spelling.is_alphanumeric(char))
+}
+
+// Like `matches`, but "en" doesn't match "en-tête". "il" still matches "il/elle" and "il(s)".
+pub fn Pattern.matches_whole(self, word_key: Str) -> Bool {
+  claim result == @covers_whole(word_key)
+
+  is_compound = word_key.strip_prefix(@key) is some(rest) and rest.starts_with("-")
+  @matches(word_key) and (@is_prefix or not is_compound)
 }
 
 // How closely the best of the patterns fits a word, or none if none matches it. A longer pattern is

@@ -110,7 +110,7 @@ spec fn Rules.fits(self, rule: ElisionRule, key: Str, next_key: Str) -> Bool {
     and if rule.only_before.is_empty() {
       @has_vowel_first(next_key) or any entry in @allows_elision { entry.covers(next_key) }
     } else {
-      any entry in rule.only_before { entry.covers(next_key) }
+      any entry in rule.only_before { entry.covers_whole(next_key) }
     }
 }
 
@@ -251,7 +251,10 @@ fn Rules.applies_before(self, rule: ElisionRule, next_key: Str) -> Bool {
   claim result == @fits(rule, rule.key, next_key)
 
   if @blocks(next_key) { return false }
-  if not rule.only_before.is_empty() { return rule.only_before.any(word => word.matches(next_key)) }
+  if not rule.only_before.is_empty() {
+    return rule.only_before.any(word => word.matches_whole(next_key))
+  }
+
   @starts_with_vowel(next_key) or @allows_elision.any(word => word.matches(next_key))
 }
 
