@@ -76,6 +76,10 @@ test "elision reaches past every opening quotation mark, and merging past none" 
   expect filled("de {mark}[Le Monde]") == "de {mark}Le Monde"
 }
 
+test "elision reaches past a single quotation mark" {
+  expect filled("de [le ‘ami’]") == "de l'‘ami’"
+}
+
 test "nothing elides past a closing quotation mark" {
   mark = each("»", "›", "”", "\"")
   expect filled("de{mark} [Anne]") == "de{mark} Anne"
