@@ -89,3 +89,34 @@ test "an exception matches its word, however either of them is spelled" {
     }
   }
 }
+
+// The quotation marks that Unicode puts in one of these categories.
+fn quotation_marks(categories: [unicode.Category]) -> List<Char> {
+  ranges = unicode.property_ranges("Quotation_Mark") else panic("Unicode has this property")
+  var marks = List<Char>()
+  for at in 0..ranges.size by 2 {
+    for code in ranges[at]..=ranges[at + 1] {
+      mark = Char.of(u32(code)) else panic("it's a character")
+      if categories.has(unicode.category(mark)) { marks.push(mark) }
+    }
+  }
+
+  marks
+}
+
+test "elision reaches past each of Unicode's opening quotation marks, and merging past none" {
+  mark = each(quotation_marks([:initial_punctuation, :open_punctuation]))
+  expect filled("de {mark}[Antigone]") == "d'{mark}Antigone"
+  expect filled("de [le {mark}ami]") == "de l'{mark}ami"
+  expect filled("de {mark}[Le Monde]") == "de {mark}Le Monde"
+}
+
+test "nothing elides past any of Unicode's closing quotation marks" {
+  mark = each(quotation_marks([:final_punctuation, :close_punctuation]))
+  expect filled("de{mark} [Anne]") == "de{mark} Anne"
+}
+
+test "a single mark after a letter is part of a name, and opens no quotation" {
+  mark = each("‘", "‛")
+  expect filled("de [Sa{mark}id]") == "de Sa{mark}id"
+}
