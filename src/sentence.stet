@@ -302,9 +302,19 @@ fn starts_word(glyphs: [Glyph], at: Size) -> Bool {
   is_word_character(glyphs[at].char) or glyphs[at].char == '.' and touches_word(glyphs, at)
 }
 
-// A straight quote could also be a closing one.
 fn opens_quote(glyphs: [Glyph], at: Size) -> Bool {
-  glyphs[at].char is '«' | '‹' | '“' | '„' or glyphs[at].char == '"' and touches_word(glyphs, at)
+  match glyphs[at].char {
+    '«' | '‹' | '“' | '„' | '\u{201f}' | '‚' | '⹂' | '「' | '『' | '\u{301d}' | '﹁' | '﹃' | '｢' =>
+      true
+    '"' => touches_word(glyphs, at)              // It could also be a closing one.
+    '‘' | '‛' => not follows_letter(glyphs, at)  // It could also be in a name, such as "Sa‘id".
+    else => false
+  }
+}
+
+fn follows_letter(glyphs: [Glyph], at: Size) -> Bool {
+  previous = glyphs.get(at - 1) else return false
+  not glyphs[at].follows_break and spelling.is_alphanumeric(previous.char)
 }
 
 fn touches_word(glyphs: [Glyph], at: Size) -> Bool {

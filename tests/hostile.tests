@@ -47,6 +47,7 @@ const clutter: List<Text> = [
   "\"",
   "'",
   "’",
+  "‘",
   ".",
   ",",
   "-",
