@@ -85,6 +85,11 @@ test "nothing elides past a closing quotation mark" {
   expect filled("de{mark} [Anne]") == "de{mark} Anne"
 }
 
+test "a paragraph break isn't removed by an elision" {
+  gap = each("\r\r", "\u{2029}")
+  expect filled("de{gap}[Anne]") == "de{gap}Anne"
+}
+
 test "words that don't meet are left alone" {
   template = each(
     "de, [Anne]",
