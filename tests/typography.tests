@@ -120,3 +120,16 @@ test "a single mark after a letter is part of a name, and opens no quotation" {
   mark = each("‘", "‛")
   expect filled("de [Sa{mark}id]") == "de Sa{mark}id"
 }
+
+// Unicode's line endings, from its rules for breaking lines, apart from the paragraph separator.
+const line_endings: List<Text> = ["\n", "\r", "\r\n", "\u{b}", "\u{c}", "\u{85}", "\u{2028}"]
+
+test "one line ending of any kind is a space, and two are a blank line" {
+  (first, second) = (each(line_endings), each(line_endings))
+  expect filled("de{first}[Anne]") == "d'Anne"
+  expect filled("de{first}[le chat]") == "du{first}chat"
+
+  blank = each(first + first, "{first} {second}", "\u{2029}")
+  expect filled("de{blank}[Anne]") == "de{blank}Anne"
+  expect filled("de{blank}[le chat]") == "de{blank}le chat"
+}
