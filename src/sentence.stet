@@ -239,7 +239,7 @@ fn is_marked(piece: Piece) -> Bool { piece is :pronoun(_) | :protected(_) }
 fn gap_of(glyphs: [Glyph]) -> Gap {
   var gap = Gap.spaces, newlines = 0
   for index, glyph in glyphs {
-    if glyph.char == '\n' { newlines += 1 }
+    newlines += lines_ended(glyph.char, glyphs.get(index + 1)?.char)
     if glyph.follows_break or newlines > 1 { return :barrier }
     if index < glyphs.size - 1 and not glyph.char.is_space() {
       gap = :quote
@@ -248,6 +248,15 @@ fn gap_of(glyphs: [Glyph]) -> Gap {
   }
 
   gap
+}
+
+fn lines_ended(char: Char, next: Char?) -> Int {
+  match char {
+    '\n' | '\u{b}' | '\u{c}' | '\u{85}' | '\u{2028}' => 1
+    '\r' => if next == '\n' { 0 } else { 1 }
+    '\u{2029}' => 2  // The paragraph separator is as good as a blank line.
+    else => 0
+  }
 }
 
 fn places_of(glyphs: [Glyph]) -> List<Place> {

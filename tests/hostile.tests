@@ -13,7 +13,21 @@ const words: List<Text> = [
   "hibou", "l'", "a", "b", "&agrave;", "l&#101;",
 ]
 
-const spaces: List<Text> = [" ", " ", " ", " ", " ", " ", " ", "", "\n", "&nbsp;", "\u{a0}", " \n "]
+const spaces: List<Text> = [
+  " ",
+  " ",
+  " ",
+  " ",
+  " ",
+  " ",
+  " ",
+  "",
+  "\n",
+  "&nbsp;",
+  "\u{a0}",
+  " \n ",
+  "\r",
+]
 
 const clutter: List<Text> = [
   "<b>",
