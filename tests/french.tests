@@ -109,6 +109,11 @@ test "words that don't meet are left alone" {
   expect filled(template) == template.replace("[", "").replace("]", "")
 }
 
+test "an attribute in a frame's fallback isn't changed" {
+  expect filled(`<iframe><a title="de [Anne]">ici</a></iframe>`)
+    == `<iframe><a title="de Anne">ici</a></iframe>`
+}
+
 test "part of a word or an address isn't taken for a small word" {
   template = each(
     "[La novel·la] és bona",
