@@ -133,3 +133,23 @@ test "one line ending of any kind is a space, and two are a blank line" {
   expect filled("de{blank}[Anne]") == "de{blank}Anne"
   expect filled("de{blank}[le chat]") == "de{blank}le chat"
 }
+
+// Those whose content HTML reads in a special way, and that don't show it as it's written.
+test "attributes and comments stay as they are inside any element" {
+  name = each(
+    "script",
+    "style",
+    "iframe",
+    "noembed",
+    "noframes",
+    "noscript",
+    "template",
+    "svg",
+    "math",
+    "select",
+    "table",
+  )
+  hidden = each(`<a title="de [Anne]">`, `<a title="à [le chat]">`, "<!-- de [Anne] -->")
+  unchanged = hidden.replace("[", "").replace("]", "")
+  expect filled("<{name}>{hidden}</{name}> de [Anne]") == "<{name}>{unchanged}</{name}> d'Anne"
+}
