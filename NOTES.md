@@ -31,5 +31,5 @@
 - Words don't merge across a quotation mark, since "de « Le Monde »" quotes the name as it is.
 - A straight `"` only opens a quotation if a word comes right after it, and a straight `'` never does. Otherwise they're punctuation, so "de le" before 'ami' gives "du 'ami'".
 - A single line ending of any kind is a space, and the paragraph separator U+2029 is a blank line. Invisible characters, such as soft hyphens and direction marks, are skipped and kept.
-- Attributes, comments, scripts and style sheets are never changed, even if a value is inserted there.
+- Attributes, comments, scripts, style sheets and the fallback in an `<iframe>`, `<noembed>` or `<noframes>` are never changed, even if a value is inserted there.
 - A character reference is only understood with its semicolon.

@@ -51,7 +51,10 @@ pub fn glyphs_of(source: Str) -> List<Glyph> {
   reader.glyphs
 }
 
-fn holds_code(tag_name: Str) -> Bool { tag_name is "script" | "style" }
+// The tokenizer returns what's in these as text, but it's a program, a style sheet or more HTML.
+fn holds_code(tag_name: Str) -> Bool {
+  tag_name is "script" | "style" | "iframe" | "noembed" | "noframes"
+}
 
 fn is_off_baseline(tag_name: Str) -> Bool { tag_name is "sup" | "sub" }
 
@@ -61,8 +64,7 @@ fn parts_words(tag_name: Str) -> Bool {
 
 // These show something other than text, so the words on either side of one don't meet.
 fn is_object(tag_name: Str) -> Bool {
-  tag_name is "img" | "input" | "svg" | "math" | "canvas" | "video" | "audio" | "iframe" | "embed"
-    | "object"
+  tag_name is "img" | "input" | "svg" | "math" | "canvas" | "video" | "audio" | "embed" | "object"
 }
 
 // Reads `source` from `from` to its end, where there are no HTML tags.
