@@ -52,6 +52,8 @@ test "a superscript doesn't make another word of the one that it's on" {
   expect filled("M<sup>e</sup> [Antoine]") == "M<sup>e</sup> Antoine"
 }
 
+test "a small word changes right after three dots" { expect filled("...de [Anne]") == "...d'Anne" }
+
 test "an elided word keeps its capitals" {
   expect filled("De [Orléans] à Paris") == "D'Orléans à Paris"
   expect filled("Oui. De [Orléans]") == "Oui. D'Orléans"
