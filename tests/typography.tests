@@ -153,3 +153,14 @@ test "attributes and comments stay as they are inside any element" {
   unchanged = hidden.replace("[", "").replace("]", "")
   expect filled("<{name}>{hidden}</{name}> de [Anne]") == "<{name}>{unchanged}</{name}> d'Anne"
 }
+
+// Between two letters, dots may be part of an address, as in "compare/main...de".
+test "a row of dots before a word does the same as an ellipsis" {
+  start = each("", "x ", "de ", "(", "« ", "x<br>")
+  dots = each("..", "...", "....", ".<b>..")
+  for rest in ["de [Anne]", "[le ami]", "à [le chat]", "[ami]"] {
+    expect filled(start + dots + rest) == filled("{start}…{rest}").replace("…", dots)
+  }
+}
+
+test "a single dot before a word is part of it" { expect filled("[.de] est") == ".de est" }
