@@ -306,9 +306,15 @@ fn continuation(glyphs: [Glyph], at: Int) -> Char? {
   if glyph.follows_break { none } else { glyph.char }
 }
 
-// A dot can start a word, as in the domain ".de".
+// The character before the one at `at`, unless there's a break between them.
+fn preceding(glyphs: [Glyph], at: Size) -> Char? {
+  if glyphs[at].follows_break { none } else { glyphs.get(at - 1)?.char }
+}
+
+// A lone dot can start a word, as in the domain ".de".
 fn starts_word(glyphs: [Glyph], at: Size) -> Bool {
-  is_word_character(glyphs[at].char) or glyphs[at].char == '.' and touches_word(glyphs, at)
+  if glyphs[at].char != '.' { return is_word_character(glyphs[at].char) }
+  touches_word(glyphs, at) and preceding(glyphs, at) != '.'
 }
 
 fn opens_quote(glyphs: [Glyph], at: Size) -> Bool {
@@ -322,8 +328,7 @@ fn opens_quote(glyphs: [Glyph], at: Size) -> Bool {
 }
 
 fn follows_letter(glyphs: [Glyph], at: Size) -> Bool {
-  previous = glyphs.get(at - 1) else return false
-  not glyphs[at].follows_break and spelling.is_alphanumeric(previous.char)
+  preceding(glyphs, at) is some(char) and spelling.is_alphanumeric(char)
 }
 
 fn touches_word(glyphs: [Glyph], at: Size) -> Bool {
