@@ -17,6 +17,15 @@ test "Italian merges a preposition with an elided article" {
   expect after("di ", "l' amico", rules) == "dell’ amico"
 }
 
+test "a merge with an elided article keeps a headline's capitals" {
+  rules = Rules.new(
+    "a",
+    [Elision { word: "lo", becomes: "l'" }],
+    [Merge { first: "a", second: "l'", becomes: "all'" }],
+  )
+  expect after("A ", "LO AMICO", rules) == "ALL'AMICO"
+}
+
 test "Catalan's articles start with a vowel, so they block the preposition's elision" {
   rules = Rules.new(
     vowels: "aeiouh",
