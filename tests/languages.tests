@@ -1,5 +1,6 @@
 // The same engine with other languages' rules.
-import elision { Elision, Merge, Rules }
+import elision { Elision, Merge, Piece, Rules }
+import unicode
 
 fn after(template: Str, value: Str, rules: Rules) -> Text {
   elision.resolve([:fixed(template), :inserted(value)], rules)
@@ -24,6 +25,34 @@ test "a merge with an elided article keeps a headline's capitals" {
     [Merge { first: "a", second: "l'", becomes: "all'" }],
   )
   expect after("A ", "LO AMICO", rules) == "ALL'AMICO"
+}
+
+test "a sentence in capitals comes back in capitals, and one in title case doesn't" {
+  rules = Rules.new(
+    vowels: "aeiou",
+    elisions: [
+      Elision { word: "lo", becomes: "l'" },
+      Elision { word: "la", becomes: "l'" },
+      Elision { word: "e", becomes: "ed", only_before: ["a*"] },
+    ],
+    merges: [
+      Merge { first: "a", second: "lo", becomes: "allo" },
+      Merge { first: "a", second: "l'", becomes: "all'" },
+      Merge { first: "di", second: "lo", becomes: "dello" },
+      Merge { first: "di", second: "l'", becomes: "dell'" },
+    ],
+  )
+
+  words: List<Text> = [
+    each("Noi ", "E "),
+    each("A ", "Di "),
+    each("Lo ", "La "),
+    each("Amica", "Zio"),
+  ]
+  resolved = elision.resolve(words.map(word => Piece.fixed(word)), rules)
+  capitals = words.map(word => Piece.fixed(unicode.upper(word)))
+  expect elision.resolve(capitals, rules) == unicode.upper(resolved)
+  expect resolved.split_in(ascii_set(" '")).all(word => word[1..] == unicode.lower(word[1..]))
 }
 
 test "Catalan's articles start with a vowel, so they block the preposition's elision" {
