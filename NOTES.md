@@ -27,7 +27,7 @@
 - Straight and curly apostrophes match each other, and so do plain and non-breaking hyphens. A new word has the one that its rule was written with.
 - A merged word stands where its first word was, and may then elide or merge again. Tags that held only the second word are kept, empty.
 - A merge puts the word after it at a meeting point. If that word then changes, the words before it are settled against its new spelling, even if they no longer merge.
-- A merged word takes its first word's capitals. After a lone capital, as in "À LE", it's all capitals if the second word was.
+- A merged word takes its first word's capitals. After a lone capital, as in "À LE", it's all capitals if the second word was written with several letters, all capitals.
 - Words don't merge across a quotation mark, since "de « Le Monde »" quotes the name as it is.
 - A straight `"` only opens a quotation if a word comes right after it, and a straight `'` never does. Otherwise they're punctuation, so "de le" before 'ami' gives "du 'ami'".
 - A single line ending of any kind is a space, and the paragraph separator U+2029 is a blank line. Invisible characters, such as soft hyphens and direction marks, are skipped and kept.

@@ -122,7 +122,7 @@ pub fn settle(words: [Word], rules: Rules) -> List<Word> {
         outcome.only_unelided_words_elide(word, next.key, words, rules)
       }
 
-      pending.push(respelled(word, form, next))
+      pending.push(respelled(word, form, next, words))
     } else if merger(word, next, rules) is some(form) {
       _ = done.pop()
 
@@ -136,7 +136,7 @@ pub fn settle(words: [Word], rules: Rules) -> List<Word> {
       }
 
       merged = Word {
-        ..respelled(word, form, next),
+        ..respelled(word, form, next, words),
         gap: next.gap,
         ends_piece: not done.is_empty(),
         to: next.to,
@@ -266,8 +266,10 @@ fn is_kept(word: Word) -> Bool {
     or word.role is :inserted and not word.starts_piece and spelling.starts_with_capital(word.text)
 }
 
-fn respelled(word: Word, form: Form, next: Word) -> Word {
-  Word { ..word, text: spelling.with_capitals_of(form.text, word.text, next.text), key: form.key }
+fn respelled(word: Word, form: Form, next: Word, read: [Word]) -> Word {
+  // Once "LO" has become "L'", it no longer shows that it was all capitals.
+  next_text = if next.to == next.from + 1 { read[next.from].text } else { next.text }
+  Word { ..word, text: spelling.with_capitals_of(form.text, word.text, next_text), key: form.key }
 }
 
 // The words that were read for a merged one. They stay at a meeting point, now that they've met.
