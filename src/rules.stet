@@ -128,6 +128,20 @@ spec fn Rules.has_vowel_first(self, key: Str) -> Bool {
   @vowels.has(initial) or unaccented is some(letter) and @vowels.has(letter)
 }
 
+spec fn ElisionRule.is_read_from(self, given: Elision) -> Bool {
+  @key == spelling.key_of(given.word)
+    and @becomes.spells(given.becomes)
+    and @only_before.size == given.only_before.size
+}
+
+spec fn MergeRule.is_read_from(self, given: Merge) -> Bool {
+  @first_key == spelling.key_of(given.first)
+    and @second_key == spelling.key_of(given.second)
+    and @becomes.spells(given.becomes)
+}
+
+spec fn Form.spells(self, word: Str) -> Bool { @text == word and @key == spelling.key_of(word) }
+
 // Checks a language's rules. Where several fit the same words, the first one listed applies.
 //
 // `vowels` has the letters that words elide before, and each stands for its accented forms too.
@@ -140,12 +154,18 @@ pub fn Rules.new(
   blocks_elision: [Text] = [],
   allows_elision: [Text] = [],
 ) -> Rules fails RuleError {
-  // No rule is dropped or moved, and nor is a word that's listed in full as blocking.
+  // No rule is dropped or moved, and each has the words that it was given.
   claim if succeeds {
-    result.elisions.map(rule => rule.becomes.text) == elisions.map(given => given.becomes)
-      and result.merges.map(rule => rule.becomes.text) == merges.map(given => given.becomes)
+    result.elisions.size == elisions.size
+      and every i, given in elisions { result.elisions[i].is_read_from(given) }
   }
 
+  claim if succeeds {
+    result.merges.size == merges.size
+      and every i, given in merges { result.merges[i].is_read_from(given) }
+  }
+
+  // No word that's listed in full as blocking is dropped.
   claim if succeeds {
     every entry in blocks_elision {
       entry.ends_with("*") or result.lists_as_blocking(spelling.key_of(entry))
@@ -176,7 +196,7 @@ pub fn Rules.new(
 }
 
 fn parse_elision(elision: Elision) -> ElisionRule {
-  claim if succeeds { result.becomes.text == elision.becomes }
+  claim if succeeds { result.is_read_from(elision) }
 
   ElisionRule {
     key: parse_full_word(elision.word).key,
@@ -186,7 +206,7 @@ fn parse_elision(elision: Elision) -> ElisionRule {
 }
 
 fn parse_merge(merge: Merge) -> MergeRule {
-  claim if succeeds { result.becomes.text == merge.becomes }
+  claim if succeeds { result.is_read_from(merge) }
 
   rule = MergeRule {
     first_key: parse_full_word(merge.first).key,
