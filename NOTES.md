@@ -1,7 +1,10 @@
 # Notes
 
 ## Open questions about the spec
+- **Is a value inside a tag a meeting point?** It is, like an empty value. So `Merci de <a href="{url}">le signaler</a>` gives "Merci du signaler", unless "le" is marked as a pronoun. If it weren't, that would be left alone, but so would `de <a href="{url}">le port</a>`.
 - **Which wins, a second pass or a name inside a value?** In `de {les De Angelis}`, the merge leaves "De" at the start of its value, where a second pass would elide it. The spec says that a second pass changes nothing, so it elides at once, and the result is "des D'Angelis". Marking the name as protected avoids that.
+- **Is a word in capitals part of a name?** It's taken for one if it isn't the first of its value. That keeps `{JACK MA} A ÉCRIT` as it is, but `{PRÈS DE} {ORLÉANS}` doesn't become "PRÈS D'ORLÉANS" either.
+- **Is `<q>` a quotation mark?** It's taken as any other inline tag, so `de <q>{Le Monde}</q>` merges, though `de « {Le Monde} »` doesn't. Marking the title as protected avoids that.
 - **What is a meeting point?** Taken as a place where two pieces meet, and not as every pair of words. Only a small word at the start or end of a piece elides, or merges into the word before it. So `de le {ami}` and `de {le ami}` are both fixed, while "Merci de le dire" in the middle of a template is left as its author wrote it.
 - **What does a second pass get?** Plain text can't carry the marks for pronouns and titles. So both readings hold: the resolved pieces can be resolved again, and so can the whole text as one fixed piece.
 - **What if the tags weren't balanced to begin with?** They come back as they were. Refusing them would refuse valid HTML such as a lone `<li>`, and plain text such as `Anne <anne@example.org>`.
@@ -30,6 +33,7 @@
 - A merged word takes its first word's capitals. After a lone capital, as in "À LE", it's all capitals if the second word was written with several letters, all capitals.
 - Words don't merge across a quotation mark, since "de « Le Monde »" quotes the name as it is.
 - A straight `"` only opens a quotation if a word comes right after it, and a straight `'` never does. Otherwise they're punctuation, so "de le" before 'ami' gives "du 'ami'".
+- A `'` or `’` right after a word is its apostrophe, even if it closes a quotation. So `‘à {lequel}’` doesn't merge.
 - A single line ending of any kind is a space, and the paragraph separator U+2029 is a blank line. Invisible characters, such as soft hyphens and direction marks, are skipped and kept.
 - Attributes, comments, scripts, style sheets and the fallback in an `<iframe>`, `<noembed>` or `<noframes>` are never changed, even if a value is inserted there.
 - A character reference is only understood with its semicolon.

@@ -32,7 +32,7 @@ demo/main.stet is a longer program, and demo/french.stet has fuller French rules
 | `:pronoun(text)` | The "le" in "merci de le dire" | Elide, and never merge |
 | `:protected(text)` | A title or a person's name, as in "de Les Misérables" | Never change |
 
-- **Only the words where pieces meet are fixed.** The first or last word of a piece may elide, or merge into the word before it, and so may a word that a merge leaves first. The rest stays as it was written.
+- **Only the words where pieces meet are fixed.** The first or last word of a piece may elide, or merge into the word before it, and so may a word that a merge leaves first. The rest stays as it was written. Pieces also meet at a value inside a tag, so in `Merci de <a href="{url}">le dire</a>`, mark "le" as a pronoun.
 - **Write the full forms,** "de le" and not "du" or "de l'". A word is never expanded again.
 - **Every piece is HTML, and nothing is escaped for you.** Escape an untrusted value before you insert it. References such as `&nbsp;` and `&Eacute;` are understood.
 - Words meet across inline tags, unknown tags, comments and numbered tags such as `<0>`. They don't meet across `<br>`, a block, an image, a blank line or punctuation. Elision also reaches past an opening quotation mark, as in "d'« Antigone »".
@@ -64,20 +64,21 @@ Of the words that come out, before they're written back (src/settle.stet):
 - Each is a word that was read, or what the rules make of some neighbors. None is lost or moved, and where several rules fit, the first applies.
 - Elision comes before merging. If a word can elide before the word that comes out after it, it doesn't merge into the word before, unless a rule merges its elided form.
 - Nothing elides before a word that's listed in full in `blocks_elision`.
-- No meeting point is missed: at each one that was found, no rule still applies. That's stated from the lists of rules, vowels and exceptions, and not with the code that applies them.
+- No meeting point is missed: at each one that was found, no rule still applies, except to a word that's marked or taken for part of a name. That's stated from the lists of rules, vowels and exceptions, and not with the code that applies them.
 - Settling the words always ends, and settling them again changes nothing.
 
-`Rules.new` drops no elision, merge or fully listed blocking word, and keeps the rules in order.
+When `Rules.new` accepts the rules, it keeps every elision and merge in order, with the words that it changes and what they become. It drops no fully listed blocking word.
 
 The proofs take as given how the text was split into markup and words, which words are at a meeting point, what counts as a letter, and which spellings are the same word. They also assume the claims of Stet's `std`, `html` and `unicode`.
 
 ## What's only tested
 - Telling markup from text, and that a new spelling never makes or breaks a tag. On generated sentences with broken markup and tangled rules, a second reader finds the same tags, numbered tags, comments, scripts and invisible characters, in the same order.
 - Splitting the text into words, and finding the meeting points, quotation marks and breaks. That's compared with a plain model, with and without markup, and with examples in four languages.
+- That words away from a meeting point, and names inside a value, are left alone.
 - That a second pass over the resulting pieces changes nothing, since they have to be read again.
 - Spelling out a new word with its capitals, which spaces stay, and which piece gets the new text.
-- The rest of reading the rules, including which ones are refused, and comparing words whatever their case or apostrophe.
-- That time grows in step with the text, up to 3 MB under the demo's French rules. That takes about half a second and 300 MB. Time can be quadratic under rules where the same word can elide and then merge again and again.
+- The rest of reading the rules, including which ones are refused, `only_before`, `allows_elision` and entries with a `*`. So is comparing words whatever their case, apostrophe or hyphen.
+- That time grows in step with the text, up to 3 MB under the demo's French rules. That takes about half a second and 300 MB. Time can be quadratic under rules where the same word can elide and then merge again and again. Under such rules, a value of 8,000 words took 4 seconds.
 
 ## What's checked at run time
 Some indexes and slices, and that the HTML tokenizer only moves forward. A bug there would panic. So it's only tested that `resolve` never panics, and that reading the text ends.
