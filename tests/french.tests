@@ -238,3 +238,29 @@ test "a word doesn't change if a marked piece holds part of one of its character
 
   expect elision.resolve_pieces(pieces, french.rules()) == pieces
 }
+
+test "a value inside a tag or a comment leaves the template's words alone" {
+  template = each(
+    `Merci de <a href="[/aide]">le signaler</a>`,
+    `Merci de <a href="[]">le signaler</a>`,
+    `Pensez à <a href="/p/[7]/[edit]">les relire</a>`,
+    `Merci de le <a href="[/x]">dire</a>`,
+    `de <a href="[/x]">A à Z</a>`,
+    `de <a href="[/p]">le port</a>`,
+    "Merci de <!-- [x] --> le dire",
+  )
+
+  expect filled(template) == template.replace("[", "").replace("]", "")
+}
+
+test "a marked value inside a tag leaves them alone too, and every piece comes back" {
+  value: Piece = each(:pronoun("/aide"), :protected("/aide"))
+  pieces: List<Piece> = [:fixed(`Merci de <a href="`), value, :fixed(`">le signaler</a>`)]
+  expect elision.resolve_pieces(pieces, french.rules()) == pieces
+}
+
+test "words still meet at a visible value, beside a value inside a tag" {
+  expect filled(`près de <a href="[/v/76]">[Le Havre]</a>`) == `près du <a href="/v/76">Havre</a>`
+  expect filled(`[à] <a href="[/p]">le port</a>`) == `au <a href="/p">port</a>`
+  expect filled(`de le <a href="[/u]">[]ami</a>`) == `de l'<a href="/u">ami</a>`
+}
