@@ -29,7 +29,7 @@ const spaces: List<Text> = [
   "\r",
 ]
 
-const clutter: List<Text> = [
+const any_clutter: List<Text> = [
   "<b>",
   "</b>",
   "<b>",
@@ -73,7 +73,7 @@ const clutter: List<Text> = [
 
 fn pick(edit rng: random.Rng, choices: [Text]) -> Text { choices[rng.below(choices.size)] }
 
-fn jumble(edit rng: random.Rng) -> List<Piece> {
+pub fn jumble(edit rng: random.Rng, clutter: [Text]) -> List<Piece> {
   var pieces = List<Piece>(), text = ""
   for _ in 0..rng.below(9) {
     for choices in [words, clutter, spaces, clutter] {
@@ -127,7 +127,7 @@ fn tangled_language(edit rng: random.Rng) -> Language {
   Language { elisions, merges }
 }
 
-fn joined(pieces: [Piece]) -> Text { pieces.map(piece => piece.text()).join("") }
+pub fn joined(pieces: [Piece]) -> Text { pieces.map(piece => piece.text()).join("") }
 
 // All that a reader doesn't see, in order and as it's written: each tag and comment that a browser
 // would find, the code in scripts and style sheets, numbered tags, and invisible characters.
@@ -218,7 +218,7 @@ test "only small words change, marks are respected, and a second pass changes no
   tangled_rules = Rules.new("aeh", tangled.elisions, tangled.merges, ["hibou"])
   for (rules, language) in [(french.rules(), french_language), (tangled_rules, tangled)] {
     for _ in 0..200 {
-      if expect_rules_hold(jumble(edit rng), rules, language) { changed += 1 }
+      if expect_rules_hold(jumble(edit rng, any_clutter), rules, language) { changed += 1 }
     }
   }
 
