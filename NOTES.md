@@ -1,7 +1,7 @@
 # Notes
 
 ## Open questions about the spec
-- **Is a value inside a tag a meeting point?** It is, like an empty value. So `Merci de <a href="{url}">le signaler</a>` gives "Merci du signaler", unless "le" is marked as a pronoun. If it weren't, that would be left alone, but so would `de <a href="{url}">le port</a>`.
+- **Is a value that holds a tag's own `<` or `>` inside that tag?** It's taken not to be. So `de {<b>}le port` still merges, as it does at an empty value beside the tag.
 - **Which wins, a second pass or a name inside a value?** In `de {les De Angelis}`, the merge leaves "De" at the start of its value, where a second pass would elide it. The spec says that a second pass changes nothing, so it elides at once, and the result is "des D'Angelis". Marking the name as protected avoids that.
 - **Is a word in capitals part of a name?** It's taken for one if it isn't the first of its value. That keeps `{JACK MA} A ÉCRIT` as it is, but `{PRÈS DE} {ORLÉANS}` doesn't become "PRÈS D'ORLÉANS" either.
 - **Is `<q>` a quotation mark?** It's taken as any other inline tag, so `de <q>{Le Monde}</q>` merges, though `de « {Le Monde} »` doesn't. Marking the title as protected avoids that.
@@ -17,12 +17,15 @@
 4. My tags all come back, unchanged and in order, so balanced tags stay balanced.
 5. A second pass changes nothing.
 6. No meeting point is missed, and nothing else is touched: only the small words that my rules name, and the spaces after them.
+7. A value inside a tag or a comment never changes my wording: I get the same text as if I had typed it into the template.
 
 ## Other rules
 - A capitalized word that isn't the first of its inserted value is taken as part of a name, and doesn't change unless a merge leaves it first. So "{Jack Ma} a écrit" doesn't become "Jack Mon a écrit".
 - A word that's only partly inside a pronoun or a protected piece never changes, even if that part is just some of a character reference.
 - The first word of a sentence is at a meeting point unless its piece is fixed.
-- An empty value is skipped, so the words on either side of it meet.
+- An empty value in the visible text is skipped, so the words on either side of it meet.
+- Two fixed pieces that are given one after the other always meet, even inside a tag.
+- A value inside a numbered tag, or inside a tag in a frame's fallback, makes no meeting point either. One in a script or a style sheet isn't inside a tag, so it makes one.
 - A hyphenated word, an address and a hashtag are each one word, and so are letters that a middle dot or ASCII punctuation joins with no space, apart from a quotation mark, an apostrophe or a `>`. So nothing changes in "prends-le", "example.de", "novel·la", "le(s)" or "oui,de".
 - An exception also matches the first part of a compound word, as "haute" does in "Haute-Savoie". A word in `only_before` doesn't match before a hyphen, so it's "cet en-tête" but "s'il/elle".
 - A word that runs on into a `<sup>` or a `<sub>` never changes, so "M<sup>e</sup>" isn't "me". An exception matches it with or without that part, so list "Havre" for "Havre<sup>1</sup>", and "IVe" or "IV" for "IV<sup>e</sup>".

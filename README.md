@@ -32,8 +32,9 @@ demo/main.stet is a longer program, and demo/french.stet has fuller French rules
 | `:pronoun(text)` | The "le" in "merci de le dire" | Elide, and never merge |
 | `:protected(text)` | A title or a person's name, as in "de Les Misérables" | Never change |
 
-- **Only the words where pieces meet are fixed.** The first or last word of a piece may elide, or merge into the word before it, and so may a word that a merge leaves first. The rest stays as it was written. Pieces also meet at a value inside a tag, so in `Merci de <a href="{url}">le dire</a>`, mark "le" as a pronoun.
-- **Write the full forms,** "de le" and not "du" or "de l'". A word is never expanded again.
+- **Only the words where pieces meet are fixed.** The first or last word of a piece may elide, or merge into the word before it, and so may a word that a merge leaves first. The rest stays as it was written.
+- **A value wholly inside a tag or a comment makes no meeting point,** whatever its kind. It's as if you had typed it into the template, so `Merci de <a href="{url}">le signaler</a>` stays as written. So does `de <a href="{url}">le port</a>`, where you should write "du".
+- **Write the full forms where pieces meet,** "de le" and not "du" or "de l'". A word is never expanded again.
 - **Every piece is HTML, and nothing is escaped for you.** Escape an untrusted value before you insert it. References such as `&nbsp;` and `&Eacute;` are understood.
 - Words meet across inline tags, unknown tags, comments and numbered tags such as `<0>`. They don't meet across `<br>`, a block, an image, a blank line or punctuation. Elision also reaches past an opening quotation mark, as in "d'« Antigone »".
 
@@ -74,6 +75,7 @@ The proofs take as given how the text was split into markup and words, which wor
 ## What's only tested
 - Telling markup from text, and that a new spelling never makes or breaks a tag. On generated sentences with broken markup and tangled rules, a second reader finds the same tags, numbered tags, comments, scripts and invisible characters, in the same order.
 - Splitting the text into words, and finding the meeting points, quotation marks and breaks. That's compared with a plain model, with and without markup, and with examples in four languages.
+- That a value inside a tag or a comment gives the same text as if it were typed there, on generated sentences, and that pieces meet at every other cut in and around a tag.
 - That words away from a meeting point, and names inside a value, are left alone.
 - That a second pass over the resulting pieces changes nothing, since they have to be read again.
 - Spelling out a new word with its capitals, which spaces stay, and which piece gets the new text.

@@ -14,7 +14,18 @@ pub data Glyph {
   leaves_baseline: Bool,
 }
 
-type Reader { glyphs: List<Glyph> = [], has_break: Bool = false, leaves_baseline: Bool = false }
+// The bytes of a tag or a comment, with its < and its >.
+pub data Tag { start: Size, end: Size }
+
+// Both are in the order of the source.
+pub data Reading { glyphs: List<Glyph>, tags: List<Tag> }
+
+type Reader {
+  glyphs: List<Glyph> = [],
+  tags: List<Tag> = [],
+  has_break: Bool = false,
+  leaves_baseline: Bool = false,
+}
 
 // Each has some of the source's first `size` bytes, and no two overlap.
 pub spec fn are_in_order(glyphs: [Glyph], size: Int) -> Bool {
@@ -23,48 +34,80 @@ pub spec fn are_in_order(glyphs: [Glyph], size: Int) -> Bool {
   }
 }
 
-pub fn glyphs_of(source: Str) -> List<Glyph> {
-  claim are_in_order(result, source.size)
+pub fn read(source: Str) -> Reading {
+  claim are_in_order(result.glyphs, source.size)
 
-  var reader = Reader {}, tokens = html.tokenizer(source), start = 0, is_code = false
+  var reader = Reader {}, tokens = html.tokenizer(source), start = tokens.position
+  var content = Content.text
   while tokens.next() is some(token) {
+    if token is not :text(_) { reader.add_tag(source, start, tokens.position) }
     match token {
       :start(tag) => {
-        is_code = holds_code(tag.name)
+        content = content_of(tag.name)
         if is_off_baseline(tag.name) { reader.leaves_baseline = true }
         if tag.is_self_closing and tag.name != "wbr" or parts_words(tag.name) {
           reader.has_break = true
         }
       }
       :end(name) => {
-        is_code = false
+        content = :text
         if is_off_baseline(name) { reader.leaves_baseline = false }
         if parts_words(name) { reader.has_break = true }
       }
-      :text(_) => if not is_code { reader.read_text(source[..tokens.position], start) }
+      :text(_) => match content {
+        :text => reader.read_text(source[..tokens.position], start)
+        :fallback => reader.read_fallback(source[..tokens.position], start)
+        :code => {}
+      }
       :comment(_) => {}
     }
 
     start = tokens.position
   }
 
-  reader.glyphs
+  Reading { glyphs: reader.glyphs, tags: reader.tags }
 }
 
-// The tokenizer returns what's in these as text, but it's a program, a style sheet or more HTML.
-fn holds_code(tag_name: Str) -> Bool {
-  tag_name is "script" | "style" | "iframe" | "noembed" | "noframes"
+// What the tokenizer returns as text may also be a program, a style sheet or more HTML.
+type Content = text | code | fallback
+
+fn content_of(tag_name: Str) -> Content {
+  match tag_name {
+    "script" | "style" => :code
+    "iframe" | "noembed" | "noframes" => :fallback
+    else => :text
+  }
 }
 
 fn is_off_baseline(tag_name: Str) -> Bool { tag_name is "sup" | "sub" }
 
 fn parts_words(tag_name: Str) -> Bool {
-  appearance.separates_words(tag_name) or holds_code(tag_name) or is_object(tag_name)
+  appearance.separates_words(tag_name) or content_of(tag_name) != :text or is_object(tag_name)
 }
 
 // These show something other than text, so the words on either side of one don't meet.
 fn is_object(tag_name: Str) -> Bool {
   tag_name is "img" | "input" | "svg" | "math" | "canvas" | "video" | "audio" | "embed" | "object"
+}
+
+// Adds the tag or the comment that the tokenizer found in from..end. It skips any </> before one.
+fn Reader.add_tag(edit self, source: Str, from: Size, end: Size) {
+  var start = from
+  while source[start..end].starts_with("</>") {
+    @tags.push(Tag { start, end: start + 3 })
+    start += 3
+  }
+
+  @tags.push(Tag { start, end })
+}
+
+// Reads `source` from `from` to its end, which is HTML that isn't shown.
+fn Reader.read_fallback(edit self, source: Str, from: Size) {
+  var tokens = html.tokenizer(source[from..]), start = from + tokens.position
+  while tokens.next() is some(token) {
+    if token is not :text(_) { @add_tag(source, start, from + tokens.position) }
+    start = from + tokens.position
+  }
 }
 
 // Reads `source` from `from` to its end, where there are no HTML tags.
@@ -79,6 +122,7 @@ fn Reader.read_text(edit self, source: Str, from: Size) {
 
     start = source.size - rest.size
     if numbered_tag_at(rest) is some(tag) {
+      @tags.push(Tag { start, end: start + tag.size })
       if tag.is_self_closing { @has_break = true }
       rest = rest[tag.size..]
       continue

@@ -1,6 +1,6 @@
 // The visible text, with a | for each break.
 fn seen(source: Str) -> Text {
-  glyphs_of(source)
+  read(source).glyphs
     .map(glyph => "{if glyph.follows_break { "|" } else { "" }}{glyph.char}")
     .join("")
 }
@@ -35,13 +35,13 @@ test "words don't meet across something that isn't text" {
 
 test "a glyph knows the bytes that spell it" {
   source = "é<b>&amp;</b>\r\n"
-  expect glyphs_of(source).map(glyph => source[glyph.start..glyph.end])
+  expect read(source).glyphs.map(glyph => source[glyph.start..glyph.end])
     == ["é", "&amp;", "\r", "\n"]
 }
 
 test "glyphs come in order, and never overlap" (source: Text) {
   var end = 0
-  for glyph in glyphs_of("<b>é{source}") {
+  for glyph in read("<b>é{source}").glyphs {
     expect end <= glyph.start < glyph.end
     end = glyph.end
   }

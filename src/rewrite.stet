@@ -204,7 +204,7 @@ fn takes_its_space(sentence: Sentence, place: Place) -> Bool {
   space = sentence.glyphs[place.end]
   space.char == ' '
     and space.start == sentence.glyphs[place.end - 1].end
-    and sentence.piece_of(place.end) == sentence.piece_of(place.start)
+    and not sentence.meet_between(place.start, place.end)
 }
 
 // Returns the new text of each piece. The edits are in order, and a glyph's new text goes to the

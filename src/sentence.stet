@@ -1,5 +1,5 @@
 // Joins a sentence's pieces, and splits what a reader would see into words.
-import ./markup { Glyph }
+import ./markup { Glyph, Reading, Tag }
 import ./spelling
 
 // One part of a sentence. Its text is markup, so escape a value that may hold a < or an &.
@@ -57,7 +57,7 @@ pub data Word {
   key: Text,
   role: Role,
   gap: Gap,
-  // Whether the word before it, and the word after it, start in other pieces.
+  // Whether pieces meet between its start and that of the word before it, and the word after it.
   starts_piece: Bool,
   ends_piece: Bool,
   // It stands for the words from..to of the sentence as it was read. That's one, until it merges.
@@ -71,6 +71,8 @@ pub data Place { start: Size, end: Size, spaces_end: Size }
 pub data Sentence {
   source: Text,
   piece_ends: List<Size>,
+  // The bytes at which two pieces meet, in order.
+  meeting_points: List<Size>,
   glyphs: List<Glyph>,
   words: List<Word>,
   // There's one for each word.
@@ -151,15 +153,44 @@ pub fn read(pieces: [Piece]) -> Sentence {
     piece_ends.push(source.size)
   }
 
-  glyphs = markup.glyphs_of(source)
+  Reading { glyphs, tags } = markup.read(source)
+  meeting_points = meeting_points_of(pieces, piece_ends, tags)
   places = places_of(glyphs)
-  var sentence = Sentence { source, piece_ends, glyphs, words: [], places }
+  var sentence = Sentence { source, piece_ends, meeting_points, glyphs, words: [], places }
   sentence.words = List.filled_by(sentence.places.size, index => sentence.word_at(index, pieces))
   sentence
 }
 
+// A value inside a tag is as good as typed into the template, so it only meets other values that
+// aren't inside one.
+fn meeting_points_of(pieces: [Piece], piece_ends: [Size], tags: [Tag]) -> List<Size> {
+  is_outside = List.filled_by(pieces.size, at => {
+    pieces[at] is not :fixed(_)
+      and not is_inside_tag(piece_ends[at] - pieces[at].text().size, piece_ends[at], tags)
+  })
+
+  var points = List<Size>()
+  for at in 1..pieces.size {
+    are_fixed = pieces[at - 1] is :fixed(_) and pieces[at] is :fixed(_)
+    if are_fixed or is_outside[at - 1] or is_outside[at] { points.push(piece_ends[at - 1]) }
+  }
+
+  points
+}
+
+// Whether the bytes start..end are between the < and the > of one tag or comment.
+fn is_inside_tag(start: Size, end: Size, tags: [Tag]) -> Bool {
+  tags.get(tags.partition_point(tag => tag.end <= end)) is some(tag) and tag.start < start
+}
+
+// Whether two pieces meet anywhere between the starts of two glyphs.
+pub fn Sentence.meet_between(self, first: Size, second: Size) -> Bool {
+  next = @meeting_points.partition_point(point => point <= @glyphs[first].start)
+  @meeting_points.get(next) is some(point) and point <= @glyphs[second].start
+}
+
 // The index of the piece that a glyph starts in.
-pub fn Sentence.piece_of(self, glyph: Size) -> Size { @piece_at(@glyphs[glyph].start) }
+fn Sentence.piece_of(self, glyph: Size) -> Size { @piece_at(@glyphs[glyph].start) }
 
 fn Sentence.piece_at(self, byte: Size) -> Size {
   claim result <= @piece_ends.size
@@ -177,7 +208,6 @@ fn Sentence.word_at(self, index: Size, pieces: [Piece]) -> Word {
     text.push_char(glyph.char)
   }
 
-  piece = @piece_of(place.start)
   is_last = index == @places.size - 1
   Word {
     key: spelling.key_of(text),
@@ -185,11 +215,11 @@ fn Sentence.word_at(self, index: Size, pieces: [Piece]) -> Word {
     role: @role_at(place, pieces),
     gap: if is_last { :barrier } else { gap_of(@glyphs[place.end..@places[index + 1].start + 1]) },
     starts_piece: if index == 0 {
-      pieces[piece] is not :fixed(_)
+      pieces[@piece_of(place.start)] is not :fixed(_)
     } else {
-      @piece_of(@places[index - 1].start) != piece
+      @meet_between(@places[index - 1].start, place.start)
     },
-    ends_piece: not is_last and @piece_of(@places[index + 1].start) != piece,
+    ends_piece: not is_last and @meet_between(place.start, @places[index + 1].start),
     from: index,
     to: index + 1,
   }

@@ -46,7 +46,7 @@ test edges {
   [:fixed("de "), :inserted(""), :fixed(" Anne")]               => "de] [Anne"
   [:fixed("de &agra"), :inserted("ve; le")]                     => "de à] [le"
   [:fixed("de le"), :inserted("s"), :fixed(" amis")]            => "de les] [amis"
-  [:fixed(`de <a href="`), :inserted("/le"), :fixed(`">Anne</a>`)] => "de] [Anne"
+  [:fixed(`de <a href="`), :inserted("/le"), :fixed(`">Anne</a>`)] => "de Anne"
 }
 
 test "a word has the role of its piece" {

@@ -26,6 +26,18 @@ fn main() {
     "Du <b>Havre</b> à l'étang. ".repeat(count),
   )
   check(
+    "many links",
+    repeated([:fixed("de <a href="), :inserted("/x"), :fixed(">le dire</a> ")]),
+    "de <a href=/x>le dire</a> ".repeat(count),
+  )
+  check(
+    "many values in one tag",
+    [Piece.fixed("de {"</>".repeat(count)}<a href=")]
+      + repeated([:inserted("/x")])
+      + [Piece.fixed(">le dire")],
+    "de {"</>".repeat(count)}<a href={"/x".repeat(count)}>le dire",
+  )
+  check(
     "a chain of merges",
     [Piece.fixed("de ")] + repeated([:inserted("des ")]) + [Piece.fixed("amis")],
     "d'amis",

@@ -25,7 +25,7 @@ fn tokens_of(pieces: [Piece]) -> List<Token> {
   source = pieces.map(piece => piece.text()).join("")
   owners = List.filled_by(pieces.size, at => List.filled(pieces[at].text().size, at)).join([])
   var tokens: List<Token> = [Token {}], is_open = false
-  for glyph in markup.glyphs_of(source) {
+  for glyph in markup.read(source).glyphs {
     continues = is_open and (is_in_word(glyph.char) or glyph.char is '\'' | '’')
     if glyph.follows_break or not (continues or glyph.char.is_space()) {
       tokens.push(Token { piece: owners[glyph.start] })

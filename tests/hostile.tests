@@ -178,7 +178,7 @@ test markup_in {
 // The bytes of each piece, less those that spell a space. A piece may hold just a part of one, such
 // as the end of "&nbsp;".
 fn without_spaces(pieces: [Piece]) -> List<List<u8>> {
-  spaces_seen = markup.glyphs_of(joined(pieces)).filter(glyph => glyph.char.is_space())
+  spaces_seen = markup.read(joined(pieces)).glyphs.filter(glyph => glyph.char.is_space())
   var texts = List<List<u8>>(), at = 0
   for piece in pieces {
     var kept = List<u8>()
