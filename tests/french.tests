@@ -264,3 +264,23 @@ test "words still meet at a visible value, beside a value inside a tag" {
   expect filled(`[à] <a href="[/p]">le port</a>`) == `au <a href="/p">port</a>`
   expect filled(`de le <a href="[/u]">[]ami</a>`) == `de l'<a href="/u">ami</a>`
 }
+
+test "words don't run across the marks that <q> shows" {
+  template = each(
+    "un article de <q>[Le Monde]</q>",
+    `de [<Q lang="fr">Le Monde</Q>]`,
+    "Le mot <q>[de]</q> est court",
+    "Le mot <q>[à]</q> les relie",
+    `de <a href="[/t]"><q>[Les Échos]</q></a>`,
+  )
+
+  expect filled(template) == template.replace("[", "").replace("]", "")
+}
+
+test "elision reaches past <q>, and words merge before it, inside it and across other tags" {
+  expect filled("de <q>[Antigone]</q>") == "d'<q>Antigone</q>"
+  expect filled(`de le <a href="[/t]"><q>[ami]</q></a>`) == `de l'<a href="/t"><q>ami</q></a>`
+  expect filled("de le <q>[port]</q>") == "du <q>port</q>"
+  expect filled("<q>à [Le Havre]</q>") == "<q>au Havre</q>"
+  expect filled("de <cite>[Le Monde]</cite>") == "du <cite>Monde</cite>"
+}
