@@ -37,6 +37,8 @@ const any_clutter: List<Text> = [
   "<br>",
   "<sup>",
   "</sup>",
+  "<q>",
+  "</q>",
   "<0>",
   "</0>",
   "<19>",
@@ -71,7 +73,7 @@ const any_clutter: List<Text> = [
   "\u{301}",
 ]
 
-fn pick(edit rng: random.Rng, choices: [Text]) -> Text { choices[rng.below(choices.size)] }
+pub fn pick(edit rng: random.Rng, choices: [Text]) -> Text { choices[rng.below(choices.size)] }
 
 pub fn jumble(edit rng: random.Rng, clutter: [Text]) -> List<Piece> {
   var pieces = List<Piece>(), text = ""

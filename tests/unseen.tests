@@ -2,7 +2,7 @@
 import elision { Piece }
 import random
 import ../demo/french
-import ./hostile { joined, jumble }
+import ./hostile { joined, jumble, pick }
 
 // Each is one whole tag or comment.
 const tags: List<Text> = [
@@ -107,4 +107,35 @@ test "a frame's fallback has tags and comments, and a script has none" {
   expect not merges("<{frame}><!--", [:inserted("x")], "--></{frame}>")
   expect merges("<{frame}><b>", [:inserted("x")], "</b></{frame}>")
   expect merges("<script>a<b", [:inserted("x")], ">c</script>")
+}
+
+// Quotation marks, and whatever is read differently beside one.
+const quoting: List<Text> = [
+  "«", "«", "«", "»", "»", "»", "« ", " »", "<b>", "<br>", "<sup>", "</sup>", "</>", "\"", "'", "‘",
+  ".", "-", "\n",
+]
+
+test "words come out the same with <q> and </q> as with « and »" (seed: u32) {
+  rules = french.rules()
+  var rng = random.new(seed)
+  for _ in 0..200 {
+    opening = pick(edit rng, ["<q>", "<Q>", `<q cite="/le" lang=fr>`, "<q\n>"])
+    closing = pick(edit rng, ["</q>", "</Q>", "</q >"])
+    typed = jumble(edit rng, quoting)
+    once = elision.resolve_pieces(with_tags(typed, opening, closing), rules)
+    expect once == with_tags(elision.resolve_pieces(typed, rules), opening, closing)
+    expect elision.resolve_pieces(once, rules) == once
+  }
+}
+
+fn with_tags(pieces: [Piece], opening: Str, closing: Str) -> List<Piece> {
+  pieces.map(piece => {
+    text = piece.text().replace("«", opening).replace("»", closing)
+    match piece {
+      :fixed(_) => Piece.fixed(text)
+      :inserted(_) => :inserted(text)
+      :pronoun(_) => :pronoun(text)
+      :protected(_) => :protected(text)
+    }
+  })
 }
