@@ -4,7 +4,6 @@
 - **Is a value that holds a tag's own `<` or `>` inside that tag?** It's taken not to be. So `de {<b>}le port` still merges, as it does at an empty value beside the tag.
 - **Which wins, a second pass or a name inside a value?** In `de {les De Angelis}`, the merge leaves "De" at the start of its value, where a second pass would elide it. The spec says that a second pass changes nothing, so it elides at once, and the result is "des D'Angelis". Marking the name as protected avoids that.
 - **Is a word in capitals part of a name?** It's taken for one if it isn't the first of its value. That keeps `{JACK MA} A ÉCRIT` as it is, but `{PRÈS DE} {ORLÉANS}` doesn't become "PRÈS D'ORLÉANS" either.
-- **Is `<q>` a quotation mark?** It's taken as any other inline tag, so `de <q>{Le Monde}</q>` merges, though `de « {Le Monde} »` doesn't. Marking the title as protected avoids that.
 - **What is a meeting point?** Taken as a place where two pieces meet, and not as every pair of words. Only a small word at the start or end of a piece elides, or merges into the word before it. So `de le {ami}` and `de {le ami}` are both fixed, while "Merci de le dire" in the middle of a template is left as its author wrote it.
 - **What does a second pass get?** Plain text can't carry the marks for pronouns and titles. So both readings hold: the resolved pieces can be resolved again, and so can the whole text as one fixed piece.
 - **What if the tags weren't balanced to begin with?** They come back as they were. Refusing them would refuse valid HTML such as a lone `<li>`, and plain text such as `Anne <anne@example.org>`.
@@ -18,6 +17,7 @@
 5. A second pass changes nothing.
 6. No meeting point is missed, and nothing else is touched: only the small words that my rules name, and the spaces after them.
 7. A value inside a tag or a comment never changes my wording: I get the same text as if I had typed it into the template.
+8. Words in and around `<q>` and `</q>` come out as they would with « and ».
 
 ## Other rules
 - A capitalized word that isn't the first of its inserted value is taken as part of a name, and doesn't change unless a merge leaves it first. So "{Jack Ma} a écrit" doesn't become "Jack Mon a écrit".
@@ -35,6 +35,7 @@
 - A merge puts the word after it at a meeting point. If that word then changes, the words before it are settled against its new spelling, even if they no longer merge.
 - A merged word takes its first word's capitals. After a lone capital, as in "À LE", it's all capitals if the second word was written with several letters, all capitals.
 - Words don't merge across a quotation mark, since "de « Le Monde »" quotes the name as it is.
+- A `</q>` with no `<q>` is still a closing quotation mark, and `<q/>` parts words, as other self-closing tags do.
 - A straight `"` only opens a quotation if a word comes right after it, and a straight `'` never does. Otherwise they're punctuation, so "de le" before 'ami' gives "du 'ami'".
 - A `'` or `’` right after a word is its apostrophe, even if it closes a quotation. So `‘à {lequel}’` doesn't merge.
 - A single line ending of any kind is a space, and the paragraph separator U+2029 is a blank line. Invisible characters, such as soft hyphens and direction marks, are skipped and kept.

@@ -36,7 +36,8 @@ demo/main.stet is a longer program, and demo/french.stet has fuller French rules
 - **A value wholly inside a tag or a comment makes no meeting point,** whatever its kind. It's as if you had typed it into the template, so `Merci de <a href="{url}">le signaler</a>` stays as written. So does `de <a href="{url}">le port</a>`, where you should write "du".
 - **Write the full forms where pieces meet,** "de le" and not "du" or "de l'". A word is never expanded again.
 - **Every piece is HTML, and nothing is escaped for you.** Escape an untrusted value before you insert it. References such as `&nbsp;` and `&Eacute;` are understood.
-- Words meet across inline tags, unknown tags, comments and numbered tags such as `<0>`. They don't meet across `<br>`, a block, an image, a blank line or punctuation. Elision also reaches past an opening quotation mark, as in "d'« Antigone »".
+- Words meet across inline tags, unknown tags, comments and numbered tags such as `<0>`. They don't meet across `<br>`, a block, an image, a blank line or punctuation. Elision also reaches past an opening quotation mark, as in "d'« Antigone »", though nothing merges across one.
+- `<q>` and `</q>` count as « and », in either case and with any attributes. So `de <q>{Le Monde}</q>` stays as written, while `de <cite>{Le Monde}</cite>` merges.
 
 ## Rules
 Each argument of `Rules.new` is optional. It fails with a `RuleError` if a rule isn't made of single words or can't work, as when a word would elide twice. Words match in any case, and the new spelling takes the old one's capitals.
@@ -76,6 +77,7 @@ The proofs take as given how the text was split into markup and words, which wor
 - Telling markup from text, and that a new spelling never makes or breaks a tag. On generated sentences with broken markup and tangled rules, a second reader finds the same tags, numbered tags, comments, scripts and invisible characters, in the same order.
 - Splitting the text into words, and finding the meeting points, quotation marks and breaks. That's compared with a plain model, with and without markup, and with examples in four languages.
 - That a value inside a tag or a comment gives the same text as if it were typed there, on generated sentences, and that pieces meet at every other cut in and around a tag.
+- That `<q>` and `</q>` give the same words as « and », on generated sentences.
 - That words away from a meeting point, and names inside a value, are left alone.
 - That a second pass over the resulting pieces changes nothing, since they have to be read again.
 - Spelling out a new word with its capitals, which spaces stay, and which piece gets the new text.

@@ -4,6 +4,7 @@ import unicode
 import html/appearance
 
 // One visible character, and the bytes of the source that spell it, such as "é" or "&eacute;".
+// The mark that <q> or </q> shows has no bytes. It's just before its tag, which stays markup.
 pub data Glyph {
   char: Char,
   start: Size,
@@ -27,10 +28,11 @@ type Reader {
   leaves_baseline: Bool = false,
 }
 
-// Each has some of the source's first `size` bytes, and no two overlap.
+// Each is in the source's first `size` bytes, only a quotation mark is empty, and no two overlap.
 pub spec fn are_in_order(glyphs: [Glyph], size: Int) -> Bool {
   every i, glyph in glyphs {
-    glyph.start < glyph.end <= size and every earlier in 0..i { glyphs[earlier].end <= glyph.start }
+    (glyph.start < glyph.end <= size or glyph.char is '«' | '»' and glyph.start == glyph.end < size)
+      and every earlier in 0..i { glyphs[earlier].end <= glyph.start }
   }
 }
 
@@ -40,7 +42,9 @@ pub fn read(source: Str) -> Reading {
   var reader = Reader {}, tokens = html.tokenizer(source), start = tokens.position
   var content = Content.text
   while tokens.next() is some(token) {
-    if token is not :text(_) { reader.add_tag(source, start, tokens.position) }
+    invariant are_in_order(reader.glyphs, source.size)
+
+    if token is not :text(_) { start = reader.add_tag(source, start, tokens.position) }
     match token {
       :start(tag) => {
         content = content_of(tag.name)
@@ -48,11 +52,14 @@ pub fn read(source: Str) -> Reading {
         if tag.is_self_closing and tag.name != "wbr" or parts_words(tag.name) {
           reader.has_break = true
         }
+
+        if tag.name == "q" { reader.add_mark('«', source, start) }
       }
       :end(name) => {
         content = :text
         if is_off_baseline(name) { reader.leaves_baseline = false }
         if parts_words(name) { reader.has_break = true }
+        if name == "q" { reader.add_mark('»', source, start) }
       }
       :text(_) => match content {
         :text => reader.read_text(source[..tokens.position], start)
@@ -90,8 +97,9 @@ fn is_object(tag_name: Str) -> Bool {
   tag_name is "img" | "input" | "svg" | "math" | "canvas" | "video" | "audio" | "embed" | "object"
 }
 
-// Adds the tag or the comment that the tokenizer found in from..end. It skips any </> before one.
-fn Reader.add_tag(edit self, source: Str, from: Size, end: Size) {
+// Adds the tag or the comment that the tokenizer found in from..end, and returns where it starts.
+// That's after any </>, which the tokenizer skips.
+fn Reader.add_tag(edit self, source: Str, from: Size, end: Size) -> Size {
   var start = from
   while source[start..end].starts_with("</>") {
     @tags.push(Tag { start, end: start + 3 })
@@ -99,13 +107,35 @@ fn Reader.add_tag(edit self, source: Str, from: Size, end: Size) {
   }
 
   @tags.push(Tag { start, end })
+  start
+}
+
+// Adds the quotation mark that's shown by the tag which starts `at` this byte.
+fn Reader.add_mark(edit self, char: Char, source: Str, at: Size) {
+  require char is '«' | '»', (@glyphs.last()?.end else 0) <= at < source.size
+  claim if are_in_order(old @glyphs, source.size) { are_in_order(@glyphs, source.size) }
+
+  @add_glyph(char, at, at)
+}
+
+fn Reader.add_glyph(edit self, char: Char, start: Size, end: Size) {
+  @glyphs.push(Glyph {
+    char,
+    start,
+    end,
+    follows_break: @has_break,
+    leaves_baseline: @leaves_baseline,
+  })
+
+  @has_break = false
+  @leaves_baseline = false
 }
 
 // Reads `source` from `from` to its end, which is HTML that isn't shown.
 fn Reader.read_fallback(edit self, source: Str, from: Size) {
   var tokens = html.tokenizer(source[from..]), start = from + tokens.position
   while tokens.next() is some(token) {
-    if token is not :text(_) { @add_tag(source, start, from + tokens.position) }
+    if token is not :text(_) { _ = @add_tag(source, start, from + tokens.position) }
     start = from + tokens.position
   }
 }
@@ -113,7 +143,7 @@ fn Reader.read_fallback(edit self, source: Str, from: Size) {
 // Reads `source` from `from` to its end, where there are no HTML tags.
 fn Reader.read_text(edit self, source: Str, from: Size) {
   // The tokenizer doesn't claim that it only moves forward.
-  require (@glyphs.last()?.end else 0) <= from
+  require if @glyphs.last() is some(last) { last.start < from and last.end <= from }
   claim if are_in_order(old @glyphs, from) { are_in_order(@glyphs, source.size) }
 
   var rest = source[from..]
@@ -132,17 +162,7 @@ fn Reader.read_text(edit self, source: Str, from: Size) {
     rest = rest[size..]
 
     // Soft hyphens and the direction marks that formatters put around values are as good as markup.
-    if unicode.is_default_ignorable(char) { continue }
-    @glyphs.push(Glyph {
-      char,
-      start,
-      end: start + size,
-      follows_break: @has_break,
-      leaves_baseline: @leaves_baseline,
-    })
-
-    @has_break = false
-    @leaves_baseline = false
+    if not unicode.is_default_ignorable(char) { @add_glyph(char, start, start + size) }
   }
 }
 

@@ -10,6 +10,8 @@ test seen {
   "de <b>l</b>e"                      => "de le"
   `<a title="x > y">a</a>`            => "a"
   "a<!-- <b> de -->b"                 => "ab"
+  "<q>a</q><Q lang=fr>b</Q ><q/>"     => "«a»«b»|«"
+  "<title><q></title><!--<q>-->"      => "|<q>"
   "<city>a</city><link>b</link>"      => "ab"
   "a<br>b<img src=x>c<icon/>d<wbr/>e" => "a|b|c|de"
   "a<input>b<svg></svg>c"             => "a|b|c"
@@ -39,10 +41,15 @@ test "a glyph knows the bytes that spell it" {
     == ["é", "&amp;", "\r", "\n"]
 }
 
+test "the mark that a tag shows has no bytes, and is where the tag starts" {
+  expect read("<q></></q>").glyphs.map(glyph => (glyph.start, glyph.end)) == [(0, 0), (6, 6)]
+}
+
 test "glyphs come in order, and never overlap" (source: Text) {
   var end = 0
   for glyph in read("<b>é{source}").glyphs {
-    expect end <= glyph.start < glyph.end
+    expect end <= glyph.start <= glyph.end
+    expect glyph.start < glyph.end or glyph.char is '«' | '»'
     end = glyph.end
   }
 }

@@ -113,10 +113,11 @@ pub spec fn Sentence.overlaps(self, place: Place, piece: Int) -> Bool {
   any at in place.start..place.end { @is_in_piece(at, piece) }
 }
 
+// A glyph with no bytes is in the piece that has the next byte.
 pub spec fn Sentence.is_in_piece(self, at: Int, piece: Int) -> Bool {
   glyph = @glyphs.get(at) else return false
   end = @piece_ends.get(piece) else return false
-  max(glyph.start, @piece_ends.get(piece - 1) else 0) < min(glyph.end, end)
+  max(glyph.start, @piece_ends.get(piece - 1) else 0) < min(max(glyph.end, glyph.start + 1), end)
 }
 
 // A word has the mark of any marked piece that it overlaps, or a stricter one, and otherwise none.
@@ -247,7 +248,7 @@ fn Sentence.role_at(self, place: Place, pieces: [Piece]) -> Role {
     }
 
     glyph = @glyphs[at]
-    for byte in max(glyph.start, @piece_ends[first])..glyph.end {
+    for byte in max(glyph.start, @piece_ends[first])..max(glyph.end, glyph.start + 1) {
       invariant if is_valid {
         every i in first + 1..pieces.size {
           if @is_in_piece(at, i) and max(glyph.start, @piece_ends[i - 1]) < byte {

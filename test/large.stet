@@ -63,7 +63,7 @@ fn main() {
     [:fixed("de "), :inserted("a{"(.".repeat(count)}")],
     "d'a{"(.".repeat(count)}",
   )
-  for broken in ["&a", "&#1", "<1", "<a b", "«"] {
+  for broken in ["&a", "&#1", "<1", "<a b", "«", "<q>", "</q>"] {
     check("a run of {broken}", [:inserted(broken.repeat(count))], broken.repeat(count))
   }
 }
