@@ -2,25 +2,23 @@
 
 ## Open questions about the spec
 - **Is a value that holds a tag's own `<` or `>` inside that tag?** It's taken not to be. So `de {<b>}le port` still merges, as it does at an empty value beside the tag.
-- **Which wins, a second pass or a name inside a value?** In `de {les De Angelis}`, the merge leaves "De" at the start of its value, where a second pass would elide it. The spec says that a second pass changes nothing, so it elides at once, and the result is "des D'Angelis". Marking the name as protected avoids that.
-- **Is a word in capitals part of a name?** It's taken for one if it isn't the first of its value. That keeps `{JACK MA} A ÉCRIT` as it is, but `{PRÈS DE} {ORLÉANS}` doesn't become "PRÈS D'ORLÉANS" either.
-- **What is a meeting point?** Taken as a place where two pieces meet, and not as every pair of words. Only a small word at the start or end of a piece elides, or merges into the word before it. So `de le {ami}` and `de {le ami}` are both fixed, while "Merci de le dire" in the middle of a template is left as its author wrote it.
-- **What does a second pass get?** Plain text can't carry the marks for pronouns and titles. So both readings hold: the resolved pieces can be resolved again, and so can the whole text as one fixed piece.
-- **What if the tags weren't balanced to begin with?** They come back as they were. Refusing them would refuse valid HTML such as a lone `<li>`, and plain text such as `Anne <anne@example.org>`.
-- **Does anything elide before a protected title?** Yes, as in "l'auteur d'Antigone". Only the title's own words are left alone.
 
 ## Rules that must always hold
 1. Elision is settled before merging: I get "de l'ami", and never "du ami".
 2. A word that I marked as a pronoun never merges, and no word of a protected title ever changes.
 3. A word that I listed as blocking elision, such as "hibou", is never elided before.
 4. My tags all come back, unchanged and in order, so balanced tags stay balanced.
-5. A second pass changes nothing.
+5. A second pass changes nothing, whether it gets the resolved pieces or the whole text as one fixed piece.
 6. No meeting point is missed, and nothing else is touched: only the small words that my rules name, and the spaces after them.
 7. A value inside a tag or a comment never changes my wording: I get the same text as if I had typed it into the template.
 8. Words in and around `<q>` and `</q>` come out as they would with « and ».
 
 ## Other rules
-- A capitalized word that isn't the first of its inserted value is taken as part of a name, and doesn't change unless a merge leaves it first. So "{Jack Ma} a écrit" doesn't become "Jack Mon a écrit".
+- A meeting point is a place where two pieces meet, and not every pair of words. So `de le {ami}` and `de {le ami}` are both fixed, while "Merci de le dire" in the middle of a template is left as its author wrote it.
+- Tags that weren't balanced to begin with come back as they were given.
+- A word may elide before a protected title, as in "l'auteur d'Antigone". Only the title's own words are left alone.
+- A capitalized word that isn't the first of its inserted value is taken as part of a name, and doesn't change unless a merge leaves it first. So "{Jack Ma} a écrit" doesn't become "Jack Mon a écrit". That goes for a word in capitals too, so `{PRÈS DE} {ORLÉANS}` doesn't elide.
+- The second pass wins over a name inside a value. In `de {les De Angelis}`, the merge leaves "De" first, where a second pass would elide it. So it elides at once, and gives "des D'Angelis".
 - A word that's only partly inside a pronoun or a protected piece never changes, even if that part is just some of a character reference.
 - The first word of a sentence is at a meeting point unless its piece is fixed.
 - An empty value in the visible text is skipped, so the words on either side of it meet.

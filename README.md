@@ -34,6 +34,7 @@ demo/main.stet is a longer program, and demo/french.stet has fuller French rules
 
 - **Only the words where pieces meet are fixed.** The first or last word of a piece may elide, or merge into the word before it, and so may a word that a merge leaves first. The rest stays as it was written.
 - **A value wholly inside a tag or a comment makes no meeting point,** whatever its kind. It's as if you had typed it into the template, so `Merci de <a href="{url}">le signaler</a>` stays as written. So does `de <a href="{url}">le port</a>`, where you should write "du".
+- **Mark a person's name as protected.** Its first word is at a meeting point like any other, so `de {De Angelis}` gives "de D'Angelis" if it's only inserted.
 - **Write the full forms where pieces meet,** "de le" and not "du" or "de l'". A word is never expanded again.
 - **Every piece is HTML, and nothing is escaped for you.** Escape an untrusted value before you insert it. References such as `&nbsp;` and `&Eacute;` are understood.
 - Words meet across inline tags, unknown tags, comments and numbered tags such as `<0>`. They don't meet across `<br>`, a block, an image, a blank line or punctuation. Elision also reaches past an opening quotation mark, as in "d'« Antigone »", though nothing merges across one.
@@ -51,6 +52,8 @@ Each argument of `Rules.new` is optional. It fails with a `RuleError` if a rule 
 | `allows_elision` | Words that count as starting with a vowel, such as "Yves". If a word is in both lists, the longer entry decides |
 
 Where several elisions or merges fit, the first one listed applies.
+
+**Rules must be trusted,** so don't take them from your program's users. Under rules that elide and merge one word again and again, time is quadratic in the length of the text.
 
 ## What's proved
 These hold for any rules and any pieces, whenever the call returns.

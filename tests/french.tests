@@ -130,6 +130,7 @@ test "part of a word or an address isn't taken for a small word" {
 test "the end of a name isn't taken for a small word" {
   expect filled("[Minh Le] a écrit à [Jack Ma] hier") == "Minh Le a écrit à Jack Ma hier"
   expect filled("[près de] [Orléans]") == "près d'Orléans"
+  expect filled("[PRÈS DE] [ORLÉANS]") == "PRÈS DE ORLÉANS"
   expect filled("[Le] [ami]") == "L'ami"
 }
 
@@ -137,6 +138,11 @@ test "a word that a merge leaves at the start of its value changes now, and not 
   expect filled("près de [les De Angelis]") == "près des D'Angelis"
   expect resolved([:fixed("près de "), :inserted("les "), :protected("De Angelis")])
     == "près des De Angelis"
+}
+
+test "a name that starts with a small word only stays whole if it's protected" {
+  expect filled("de [De Angelis]") == "de D'Angelis"
+  expect resolved([:fixed("de "), :protected("De Angelis")]) == "de De Angelis"
 }
 
 test "a protected title doesn't elide, but the word before it does" {
