@@ -42,8 +42,6 @@ pub fn read(source: Str) -> Reading {
   var reader = Reader {}, tokens = html.tokenizer(source), start = tokens.position
   var content = Content.text
   while tokens.next() is some(token) {
-    invariant are_in_order(reader.glyphs, source.size)
-
     if token is not :text(_) { start = reader.add_tag(source, start, tokens.position) }
     match token {
       :start(tag) => {

@@ -162,10 +162,9 @@ pub fn read(pieces: [Piece]) -> Sentence {
   sentence
 }
 
-// A value inside a tag is as good as typed into the template, so it only meets other values that
-// aren't inside one.
+// Pieces meet at each end of a value, unless it's inside a tag, and between two fixed pieces.
 fn meeting_points_of(pieces: [Piece], piece_ends: [Size], tags: [Tag]) -> List<Size> {
-  is_outside = List.filled_by(pieces.size, at => {
+  makes_points = List.filled_by(pieces.size, at => {
     pieces[at] is not :fixed(_)
       and not is_inside_tag(piece_ends[at] - pieces[at].text().size, piece_ends[at], tags)
   })
@@ -173,7 +172,7 @@ fn meeting_points_of(pieces: [Piece], piece_ends: [Size], tags: [Tag]) -> List<S
   var points = List<Size>()
   for at in 1..pieces.size {
     are_fixed = pieces[at - 1] is :fixed(_) and pieces[at] is :fixed(_)
-    if are_fixed or is_outside[at - 1] or is_outside[at] { points.push(piece_ends[at - 1]) }
+    if are_fixed or makes_points[at - 1] or makes_points[at] { points.push(piece_ends[at - 1]) }
   }
 
   points
