@@ -1,7 +1,8 @@
 # Notes
 
 ## Open questions about the spec
-- **Is a value that holds a tag's own `<` or `>` inside that tag?** It's taken not to be. So `de {<b>}le port` still merges, as it does at an empty value beside the tag.
+- **May a placeholder stand in `<xmp>`, `<plaintext>` or a CDATA section?** Their text is visible, but readers would see `&lt;` where the value had `<`. That breaks rule 9, so it's refused.
+- **May a placeholder stand in the quoted value of a tag that never ends, or of an end tag?** A browser drops those values, and the cause is usually a missing quote, as in `<a title="Photo>de {nom}</a>`. So it's refused.
 
 ## Rules that must always hold
 1. Elision is settled before merging: I get "de l'ami", and never "du ami".
@@ -12,6 +13,9 @@
 6. No meeting point is missed, and nothing else is touched: only the small words that my rules name, and the spaces after them.
 7. A value inside a tag or a comment never changes my wording: I get the same text as if I had typed it into the template.
 8. Words in and around `<q>` and `</q>` come out as they would with « and ».
+9. Whatever a plain value holds, it never adds, removes or breaks a tag or an attribute, and readers see it as I gave it, apart from the small words that my rules change.
+10. A filled template gives the same text as its pieces would, cut and escaped by hand.
+11. A template that was accepted always fills when each name has a plain value.
 
 ## Other rules
 - A meeting point is a place where two pieces meet, and not every pair of words. So `de le {ami}` and `de {le ami}` are both fixed, while "Merci de le dire" in the middle of a template is left as its author wrote it.
@@ -23,6 +27,7 @@
 - The first word of a sentence is at a meeting point unless its piece is fixed.
 - An empty value in the visible text is skipped, so the words on either side of it meet.
 - Two fixed pieces that are given one after the other always meet, even inside a tag.
+- A value that holds a tag's own `<` or `>` isn't inside that tag. So `de {<b>}le port` still merges, as it does at an empty value beside the tag.
 - A value inside a numbered tag, or inside a tag in a frame's fallback, makes no meeting point either. One in a script or a style sheet isn't inside a tag, so it makes one.
 - A hyphenated word, an address and a hashtag are each one word, and so are letters that a middle dot or ASCII punctuation joins with no space, apart from a quotation mark, an apostrophe or a `>`. So nothing changes in "prends-le", "example.de", "novel·la", "le(s)" or "oui,de".
 - An exception also matches the first part of a compound word, as "haute" does in "Haute-Savoie". A word in `only_before` doesn't match before a hyphen, so it's "cet en-tête" but "s'il/elle".
@@ -39,3 +44,10 @@
 - A single line ending of any kind is a space, and the paragraph separator U+2029 is a blank line. Invisible characters, such as soft hyphens and direction marks, are skipped and kept.
 - Attributes, comments, scripts, style sheets and the fallback in an `<iframe>`, `<noembed>` or `<noframes>` are never changed, even if a value is inserted there.
 - A character reference is only understood with its semicolon.
+- A refusal's position counts Unicode code points, so an accent that's encoded separately counts as one.
+- Marked words are the template's own text, so in HTML they may hold tags and references, as in `{protected:Le <i>Monde</i>}`. They have to start and end in visible text, and can't end partway through a tag or a reference.
+- After an `&` and any letters or digits, a placeholder is taken to complete a reference, whether or not one starts that way. So `R&D{x}` is refused, and `R&amp;D{x}` isn't. Numbered tags count as tags, so `<1{x}` is refused too.
+- The text of a `<title>` or a `<textarea>` is visible text.
+- The `encoding` of MathML's `<annotation-xml>` counts as code, since it decides how the tags after it are read.
+- In trusted markup, a numbered tag has to be closed too, by its own end tag or by `</>`. So does an element whose end tag HTML lets you leave out, such as `<p>`.
+- Trusted markup isn't whole if it would end a `<title>`, a `<textarea>`, an `<svg>` or a `<math>` that the template put it in. So inside `<svg>` it can't have a tag such as `<b>`. `<script/>` and `<title/>` aren't whole either, since HTML leaves them open.
