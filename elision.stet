@@ -5,17 +5,22 @@
 
 pub module
 
+import ./src/braces
 import ./src/outcome
 import ./src/rewrite as writing { edits_of, rewrite, woven }
 import ./src/rules as language
 import ./src/sentence
 import ./src/settle { settle }
+import ./src/template as templates
 
 pub type Piece = sentence.Piece
 pub type Rules = language.Rules
 pub type Elision = language.Elision
 pub type Merge = language.Merge
 pub type RuleError = language.RuleError
+pub type Template = templates.Template
+pub type TemplateError = braces.TemplateError
+pub type Fault = braces.Fault
 
 // Joins the pieces, and fixes the small words where they meet. Tags come back as they were given.
 pub fn resolve(pieces: [Piece], rules: Rules) -> Text {
