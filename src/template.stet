@@ -1,21 +1,72 @@
 // Reads a template once, and turns it into pieces for each set of values.
 import ./braces { Part, TemplateError }
+import ./escaping
+import ./sentence { Piece }
 
-pub type Template { parts: List<Part> }
+// Pieces are HTML, so a plain-text template is kept as the HTML that shows its characters.
+pub type Template { segments: List<Segment> }
+
+type Segment = own(Piece) | slot(Slot)
+type Slot { name: Text }
+
+// How a value's words are treated. These match inserted, pronoun and protected pieces.
+pub type Mark = ordinary | pronoun | protected
+
+pub data Value { text: Text, mark: Mark = :ordinary }
+
+// It's about the first placeholder that couldn't be filled.
+pub data FillError { name: Text, reason: Reason }
+
+pub table Reason | message: Str {
+  missing        | "has no value"
+}
+
+pub FillError is Shown {
+  fn text(self) -> Text { "\{{@name}} {@reason.message}" }
+}
 
 // Reads a template in which nothing is markup, and nothing will be escaped.
 pub fn Template.plain_text(text: Str) -> Template fails TemplateError {
   cutting = braces.cut(text)
   if cutting.error is some(error) { fail error }
-  Template { parts: cutting.parts.map(located => located.part) }
+  Template { segments: cutting.parts.map(located => plain_segment(located.part)) }
+}
+
+fn plain_segment(part: Part) -> Segment {
+  match part {
+    :fixed(text) => :own(:fixed(escaping.for_text(text)))
+    :pronoun(text) => :own(:pronoun(escaping.for_text(text)))
+    :protected(text) => :own(:protected(escaping.for_text(text)))
+    :placeholder(name) => :slot(Slot { name })
+  }
 }
 
 // The names of its placeholders, each once, in order of first use.
 pub fn Template.names(self) -> List<Text> {
   var names = Set<Text>()
-  for part in @parts {
-    if part is :placeholder(name) { names.add(name) }
+  for segment in @segments {
+    if segment is :slot(slot) { names.add(slot.name) }
   }
 
   names.keys()
 }
+
+pub fn pieces_of(template: Template, values: Map<Text, Value>) -> List<Piece> fails FillError {
+  template.segments.map(segment => match segment {
+    :own(piece) => piece
+    :slot(slot) => slot.piece_for(values)
+  })
+}
+
+fn Slot.piece_for(self, values: Map<Text, Value>) -> Piece fails FillError {
+  value = values.get(@name) else fail FillError { name: @name, reason: :missing }
+  text = escaping.for_text(value.text)
+  match value.mark {
+    :ordinary => :inserted(text)
+    :pronoun => :pronoun(text)
+    :protected => :protected(text)
+  }
+}
+
+// Turns what a template's pieces were resolved to into the template's own kind of text.
+pub fn finish(take resolved: Text) -> Text { escaping.undo(resolved) }

@@ -1,0 +1,10 @@
+// Writes plain text as HTML that shows the same characters.
+
+pub fn for_text(plain: Str) -> Text {
+  plain.replace("&", "&amp;").replace("<", "&lt;").replace(">", "&gt;")
+}
+
+// Undoes `for_text`. Unlike `html.unescape`, it knows no other references.
+pub fn undo(escaped: Str) -> Text {
+  escaped.replace("&gt;", ">").replace("&lt;", "<").replace("&amp;", "&")
+}
