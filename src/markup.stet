@@ -84,10 +84,12 @@ fn content_of(tag_name: Str) -> Content {
   }
 }
 
+pub fn shows_content(tag_name: Str) -> Bool { content_of(tag_name) == :text }
+
 fn is_off_baseline(tag_name: Str) -> Bool { tag_name is "sup" | "sub" }
 
 fn parts_words(tag_name: Str) -> Bool {
-  appearance.separates_words(tag_name) or content_of(tag_name) != :text or is_object(tag_name)
+  appearance.separates_words(tag_name) or not shows_content(tag_name) or is_object(tag_name)
 }
 
 // These show something other than text, so the words on either side of one don't meet.

@@ -1,0 +1,71 @@
+// The context where the source has a |.
+fn at_bar(source: Str) -> Context {
+  survey(source.replace("|", "")).context_at(source.find('|') else panic("there's a bar"))
+}
+
+test at_bar {
+  "|"                                       => :text(:ordinary)
+  "\u{feff}|<b>"                            => :text(:ordinary)
+  "<b>|</b>"                                => :text(:ordinary)
+  "</>|<b>"                                 => :text(:ordinary)
+  "a|<b c"                                  => :text(:ordinary)
+  "<!---->|"                                => :text(:ordinary)
+  "<script>a</script>|"                     => :text(:ordinary)
+  "<noscript>|"                             => :text(:ordinary)
+  "<svg/>|"                                 => :text(:ordinary)
+  "<svg><title>|"                           => :text(:ordinary)
+  "<svg><svg></svg></svg>|"                 => :text(:ordinary)
+  "<TITLE><b c='|'>"                        => :text(:title)
+  "<title/>|"                               => :text(:title)
+  "<textarea><!--|"                         => :text(:textarea)
+  "<math>|"                                 => :text(:foreign)
+  "<svg><style/><desc></desc>|"             => :text(:foreign)
+  "<svg><![CDATA[a]]>|"                     => :text(:foreign)
+  `<a b="|">`                               => :attribute
+  `</><a/b = 'c>"|'>`                       => :attribute
+  `<a b=c d="e"f="|"/>`                     => :attribute
+  `<a b="c" b="|">`                         => :attribute
+  `<script src="|"></script>`               => :attribute
+  `<a data-on="|">`                         => :attribute
+  `<a ONCLICK="|">`                         => :code_attribute
+  `<a b/style='|'>`                         => :code_attribute
+  `<iframe srcdoc="" srcdoc="|">`           => :code_attribute
+  `<math><annotation-xml encoding="|">`     => :code_attribute
+  "<a|>"                                    => :tag
+  "<a b=|c>"                                => :tag
+  `<a b=|"c">`                              => :tag
+  `<a b="c"|>`                              => :tag
+  `<a b=c"|">`                              => :tag
+  `<a b"|">`                                => :tag
+  `<a ="|">`                                => :tag
+  `<a="|">`                                 => :tag
+  `<a b="|"`                                => :tag
+  `</a b="|">`                              => :tag
+  `<svg><script><a b="|">`                  => :tag
+  "<!-- a |"                                => :comment
+  "<!doctype |>"                            => :comment
+  "<?php | ?>"                              => :comment
+  "<![CDATA[|]]>"                           => :comment
+  "<script>|</script>"                      => :code
+  "<script/>|"                              => :code
+  "<script><!--<script></script>|"          => :code
+  "<style>|"                                => :code
+  `<iframe><a b="|"></iframe>`              => :code
+  "<svg><script><g/>|"                      => :code
+  "<svg><style><desc>|"                     => :code
+  "<svg><script><script></script></style>|" => :code
+  "<svg><style><![CDATA[|]]>"               => :code
+  "<xmp>|</xmp>"                            => :verbatim
+  "<plaintext></plaintext>|"                => :verbatim
+  "<svg>a</><![CDATA[|]]>"                  => :verbatim
+}
+
+test "a reference is open until something other than its name or its number follows" {
+  expect ends_in_open_reference(each("&", "a &am", "R&D", "&frac1", "&#", "&#x2f"))
+  expect not ends_in_open_reference(each("", "amp", "& ", "&amp;", "&b=", "&é", "&a#"))
+}
+
+test "a tag is open while it could still be an HTML or a numbered one" {
+  expect ends_in_open_tag(each("<", "a </", "</tit", "<12", "<12/", "</12/"))
+  expect not ends_in_open_tag(each("", "< ", "<=", "<3cm", "<é", "<0>", "</>"))
+}
