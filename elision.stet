@@ -29,7 +29,7 @@ pub type Reason = templates.Reason
 // Puts a value in each of a template's placeholders, and fixes the small words around them. Values
 // that the template doesn't name are ignored.
 pub fn fill(template: Template, values: Map<Text, Value>, rules: Rules) -> Text fails FillError {
-  templates.finish(resolve(templates.pieces_of(template, values), rules))
+  templates.finish(template, resolve(templates.pieces_of(template, values), rules))
 }
 
 // Joins the pieces, and fixes the small words where they meet. Tags come back as they were given.

@@ -12,12 +12,19 @@ pub data Located { part: Part, position: Int }
 // `position` is that of the brace that starts the fault, in characters from 1.
 pub data TemplateError { fault: Fault, position: Int }
 
-pub table Fault  | message: Str {
-  unclosed_brace | "this \{ isn't closed, and a literal one is written \{\{"
-  stray_brace    | "this } closes nothing, and a literal one is written }}"
-  bad_name       | "a name is one or more ASCII letters, digits and _"
-  unknown_mark   | "words can only be marked as pronoun or protected"
-  no_words       | "there are no words after the colon"
+pub table Fault       | message: Str {
+  unclosed_brace      | "this \{ isn't closed, and a literal one is written \{\{"
+  stray_brace         | "this } closes nothing, and a literal one is written }}"
+  bad_name            | "a name is one or more ASCII letters, digits and _"
+  unknown_mark        | "words can only be marked as pronoun or protected"
+  no_words            | "there are no words after the colon"
+  in_tag              | "a tag only takes placeholders, in the quoted values of a start tag that's finished"
+  in_code_attribute   | "this attribute holds code"
+  in_comment          | "this is in a comment"
+  in_code             | "this is in a script, a style sheet or a frame's fallback"
+  in_verbatim_text    | "nothing can be escaped in <xmp>, <plaintext> or CDATA"
+  completes_tag       | "this could be part of a tag, and a literal < is written &lt;"
+  completes_reference | "this could be part of a reference, and a literal & is written &amp;"
 }
 
 pub TemplateError is Shown {

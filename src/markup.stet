@@ -166,13 +166,13 @@ fn Reader.read_text(edit self, source: Str, from: Size) {
   }
 }
 
-data NumberedTag { size: Size, is_self_closing: Bool }
+pub data NumberedTag { size: Size, is_self_closing: Bool }
 
 const digits = ascii_set("0123456789")
 
 // Translation libraries write <0>, <0/> and </>, which HTML doesn't count as tags. It takes </0>
 // for a comment, but for text inside a <title> or a <textarea>.
-fn numbered_tag_at(text: Str) -> NumberedTag? {
+pub fn numbered_tag_at(text: Str) -> NumberedTag? {
   if text.starts_with("</>") { return NumberedTag { size: 3, is_self_closing: false } }
   if not text.starts_with("<") { return none }
 

@@ -1,13 +1,17 @@
 // Reads a template once, and turns it into pieces for each set of values.
 import ./braces { Part, TemplateError }
+import ./context { Context }
 import ./escaping
+import ./placement
 import ./sentence { Piece }
 
 // Pieces are HTML, so a plain-text template is kept as the HTML that shows its characters.
-pub type Template { segments: List<Segment> }
+pub type Template { segments: List<Segment>, is_plain_text: Bool }
 
 type Segment = own(Piece) | slot(Slot)
-type Slot { name: Text }
+
+// The context is visible text or an attribute.
+type Slot { name: Text, context: Context }
 
 // How a value's words are treated. These match inserted, pronoun and protected pieces.
 pub type Mark = ordinary | pronoun | protected
@@ -25,11 +29,39 @@ pub FillError is Shown {
   fn text(self) -> Text { "\{{@name}} {@reason.message}" }
 }
 
+// Reads a template that's HTML. It's refused unless any plain value is safe in each placeholder.
+pub fn Template.html(text: Str) -> Template fails TemplateError {
+  cutting = braces.cut(text)
+
+  // Nothing is read after a brace that's at fault, so a part that's out of place comes before it.
+  contexts = placement.contexts_of(cutting.parts)
+  if cutting.error is some(error) { fail error }
+  Template {
+    segments: List.filled_by(
+      contexts.size,
+      at => html_segment(cutting.parts[at].part, contexts[at]),
+    ),
+    is_plain_text: false,
+  }
+}
+
+fn html_segment(part: Part, here: Context) -> Segment {
+  match part {
+    :fixed(text) => :own(:fixed(text))
+    :pronoun(text) => :own(:pronoun(text))
+    :protected(text) => :own(:protected(text))
+    :placeholder(name) => :slot(Slot { name, context: here })
+  }
+}
+
 // Reads a template in which nothing is markup, and nothing will be escaped.
 pub fn Template.plain_text(text: Str) -> Template fails TemplateError {
   cutting = braces.cut(text)
   if cutting.error is some(error) { fail error }
-  Template { segments: cutting.parts.map(located => plain_segment(located.part)) }
+  Template {
+    segments: cutting.parts.map(located => plain_segment(located.part)),
+    is_plain_text: true,
+  }
 }
 
 fn plain_segment(part: Part) -> Segment {
@@ -37,7 +69,7 @@ fn plain_segment(part: Part) -> Segment {
     :fixed(text) => :own(:fixed(escaping.for_text(text)))
     :pronoun(text) => :own(:pronoun(escaping.for_text(text)))
     :protected(text) => :own(:protected(escaping.for_text(text)))
-    :placeholder(name) => :slot(Slot { name })
+    :placeholder(name) => :slot(Slot { name, context: :text(:ordinary) })
   }
 }
 
@@ -60,7 +92,12 @@ pub fn pieces_of(template: Template, values: Map<Text, Value>) -> List<Piece> fa
 
 fn Slot.piece_for(self, values: Map<Text, Value>) -> Piece fails FillError {
   value = values.get(@name) else fail FillError { name: @name, reason: :missing }
-  text = escaping.for_text(value.text)
+  text = if @context is :attribute {
+    escaping.for_attribute(value.text)
+  } else {
+    escaping.for_text(value.text)
+  }
+
   match value.mark {
     :ordinary => :inserted(text)
     :pronoun => :pronoun(text)
@@ -69,4 +106,6 @@ fn Slot.piece_for(self, values: Map<Text, Value>) -> Piece fails FillError {
 }
 
 // Turns what a template's pieces were resolved to into the template's own kind of text.
-pub fn finish(take resolved: Text) -> Text { escaping.undo(resolved) }
+pub fn finish(template: Template, take resolved: Text) -> Text {
+  if template.is_plain_text { escaping.undo(resolved) } else { resolved }
+}

@@ -10,15 +10,28 @@ fn ordinary(values: [(Text, Text)]) -> List<(Text, Value)> {
   values.map(((name, text)) => (name, Value { text }))
 }
 
+fn as_html(template: Str, values: [(Text, Text)]) -> Text {
+  filled(Template.html(template), ordinary(values))
+}
+
 fn as_text(template: Str, values: [(Text, Text)]) -> Text {
   filled(Template.plain_text(template), ordinary(values))
 }
 
+// Reads a template as each kind in turn.
+fn either_kind(text: Str) -> Template {
+  if each(true, false) { Template.html(text) } else { Template.plain_text(text) }
+}
+
+fn as_either(template: Str, values: [(Text, Text)]) -> Text {
+  filled(either_kind(template), ordinary(values))
+}
+
 test "a template lists its names, each once, in order of first use" {
-  expect Template.plain_text(`De {b} à {a}, puis à {b}`).names() == ["b", "a"]
-  expect Template.plain_text(`Merci de {pronoun:le} {verbe}`).names() == ["verbe"]
-  expect Template.plain_text(`{a}{A}{{b}}`).names() == ["a", "A"]
-  expect Template.plain_text("").names() == []
+  expect either_kind(`De {b} à {a}, puis à {b}`).names() == ["b", "a"]
+  expect either_kind(`Merci de {pronoun:le} {verbe}`).names() == ["verbe"]
+  expect either_kind(`{a}{A}{{b}}`).names() == ["a", "A"]
+  expect either_kind("").names() == []
 }
 
 const bad_braces: List<(Text, Fault, Int)> = [
@@ -42,6 +55,7 @@ const bad_braces: List<(Text, Fault, Int)> = [
 
 test "the first brace that's at fault is refused" {
   for (text, fault, position) in bad_braces {
+    expect Template.html(text) fails TemplateError { fault, position }
     expect Template.plain_text(text) fails TemplateError { fault, position }
   }
 }
@@ -52,13 +66,14 @@ test "a refusal says where the fault is, and what's wrong" {
 }
 
 test "a translator can mark the template's own words" {
-  expect as_text(`Merci de {pronoun:le} {verbe}`, [("verbe", "signaler")]) == "Merci de le signaler"
-  expect as_text(`Merci de {pronoun:le} {verbe}`, [("verbe", "aider")]) == "Merci de l'aider"
-  expect as_text(`{0} pages de {protected:Le Monde}`, [("0", "12")]) == "12 pages de Le Monde"
+  expect as_either(`Merci de {pronoun:le} {verbe}`, [("verbe", "signaler")])
+    == "Merci de le signaler"
+  expect as_either(`Merci de {pronoun:le} {verbe}`, [("verbe", "aider")]) == "Merci de l'aider"
+  expect as_either(`{0} pages de {protected:Le Monde}`, [("0", "12")]) == "12 pages de Le Monde"
 }
 
 test "a value is ordinary, a pronoun or protected" {
-  template = Template.plain_text(`de {x} voir, de {x} aider`)
+  template = either_kind(`de {x} voir, de {x} aider`)
   expect filled(template, [("x", Value { text: "le" })]) == "du voir, de l'aider"
   expect filled(template, [("x", Value { text: "le", mark: :pronoun })]) == "de le voir, de l'aider"
   expect filled(template, [("x", Value { text: "le", mark: :protected })])
@@ -67,10 +82,10 @@ test "a value is ordinary, a pronoun or protected" {
 
 test "unused values are ignored, and the first one that's missing is named" {
   text = `De {b} à {a}, puis à {b}`
-  expect as_text(text, [("a", "Les Andelys"), ("b", "Le Havre"), ("c", "Paris")])
+  expect as_either(text, [("a", "Les Andelys"), ("b", "Le Havre"), ("c", "Paris")])
     == "Du Havre aux Andelys, puis au Havre"
-  expect as_text(text, []) fails FillError { name: "b", reason: :missing }
-  expect as_text(text, [("b", "Le Havre"), ("A", "Paris")]) fails FillError {
+  expect as_either(text, []) fails FillError { name: "b", reason: :missing }
+  expect as_either(text, [("b", "Le Havre"), ("A", "Paris")]) fails FillError {
     name: "a",
     reason: :missing,
   }
@@ -79,9 +94,9 @@ test "unused values are ignored, and the first one that's missing is named" {
 }
 
 test "literal braces make no meeting point" {
-  expect as_text(`Merci de le {{dire}}`, []) == `Merci de le {dire}`
-  expect as_text(`{{{x}}}`, [("x", "ami")]) == `{ami}`
-  expect as_text("", []) == ""
+  expect as_either(`Merci de le {{dire}}`, []) == `Merci de le {dire}`
+  expect as_either(`{{{x}}}`, [("x", "ami")]) == `{ami}`
+  expect as_either("", []) == ""
 }
 
 test "nothing is markup in plain text" {
@@ -100,4 +115,82 @@ test "plain text comes back as it was given where no rule applies" (before: Text
   template = Template.plain_text(before.replace("\{", "\{\{").replace("}", "}}") + `{x}`)
   values = Map.of_pairs(ordinary([("x", value)]))
   expect elision.fill(template, values, elision.Rules.new()) == before + value
+}
+
+test "an HTML template is read once, and filled many times" {
+  template = Template.html(`Photo de <b>{lieu}</b>`)
+  expect filled(template, [("lieu", Value { text: "Orléans" })]) == "Photo d'<b>Orléans</b>"
+  expect filled(template, [("lieu", Value { text: "Le Havre" })]) == "Photo du <b>Havre</b>"
+  expect filled(template, [("lieu", Value { text: "Les Misérables", mark: :protected })])
+    == "Photo de <b>Les Misérables</b>"
+  expect filled(template, [("lieu", Value { text: `{lieu}` })]) == `Photo de <b>{lieu}</b>`
+}
+
+test "a plain value is escaped for where it stands" {
+  expect as_html(`<a title="{x}">Avis de {x}</a> à {lieu}`, [
+    ("x", `Anne & "l'</a>"`),
+    ("lieu", "Le Havre"),
+  ])
+    == `<a title="Anne &amp; &quot;l&#39;&lt;/a&gt;&quot;">Avis d'Anne &amp; "l'&lt;/a&gt;"</a> au Havre`
+  expect as_html(`de {x}`, [("x", "&Eacute;mile")]) == "de &amp;Eacute;mile"
+  expect as_html(`<title>de {x}</title>`, [("x", "Anne</title>")])
+    == "<title>d'Anne&lt;/title&gt;</title>"
+  expect as_html(`<a b="<{x}>">`, [("x", "é\u{a0}=`\n")]) == "<a b=\"<é\u{a0}=`\n>\">"
+}
+
+test "a placeholder in an attribute makes no meeting point" {
+  expect as_html(`Merci de <a href='/p?a=1&b={x}'>le signaler</a>`, [("x", "7")])
+    == "Merci de <a href='/p?a=1&b=7'>le signaler</a>"
+  expect as_html(`de <a href='{x}{x}'>le dire</a>`, [("x", "")]) == "de <a href=''>le dire</a>"
+}
+
+test "marked words are HTML, like the rest of their template" {
+  expect as_html(`de {protected:<i>Les Échos</i>} à {protected:&Eacute;vian}`, [])
+    == "de <i>Les Échos</i> à &Eacute;vian"
+  expect as_html(`de {protected:AT&T} {protected:<3} à {x}`, [("x", "le")]) == "d'AT&T <3 au"
+}
+
+test "a placeholder may follow a < or an & that's no longer open" {
+  before = each("a < ", "<=", "<3cm", "<0>", "</>", "R&D ", "&amp;", `&{{`)
+  expect Template.html(before + `{x}`) succeeds
+}
+
+const out_of_place: List<(Text, Fault, Int)> = [
+  (`<a href={u}>`, :in_tag, 9),
+  (`<!-- {x} -->`, :in_comment, 6),
+  (`<script>{x}</script>`, :in_code, 9),
+  (`<b ONCLICK="{x}">`, :in_code_attribute, 13),
+  (`<a title="{pronoun:le}">`, :in_tag, 11),
+  (`<{x}>`, :completes_tag, 2),
+  (`&{x};`, :completes_reference, 2),
+  (`</{x}>`, :completes_tag, 3),
+  (`<1{x}>`, :completes_tag, 3),
+  (`<title></ti{x}>`, :completes_tag, 12),
+  (`<a b="&#{x};">`, :completes_reference, 9),
+  (`<a b={x}"c">`, :in_tag, 6),
+  (`<a title="Photo>de {x}</a>`, :in_tag, 20),
+  (`<iframe>{x}</iframe>`, :in_code, 9),
+  (`<xmp>{x}</xmp>`, :in_verbatim_text, 6),
+  (`é{{{x}<b {y}><!--{z}`, :in_tag, 10),
+  (`<style>{protected:a}</style>`, :in_code, 8),
+  (`<{pronoun:le}>`, :in_tag, 2),
+  (`&{pronoun:le};`, :completes_reference, 2),
+  (`{protected:<a b="}">`, :in_tag, 1),
+  (`{protected:<!--}`, :in_comment, 1),
+  (`{protected:<1}>`, :completes_tag, 1),
+  (`{protected:R&am}p;`, :completes_reference, 1),
+  (`{protected:R&}D{x}`, :completes_reference, 16),
+]
+
+test "what's out of place in HTML is refused, and accepted in plain text" {
+  for (text, fault, position) in out_of_place {
+    expect Template.html(text) fails TemplateError { fault, position }
+    expect Template.plain_text(text) succeeds
+  }
+}
+
+test "the first fault is given, whether it's a brace or a place" {
+  expect Template.html(`<a href={u}> {`) fails TemplateError { fault: :in_tag, position: 9 }
+  expect Template.html(`} <a href={u}>`) fails TemplateError { fault: :stray_brace, position: 1 }
+  expect Template.html(`<a b="{x} {">`) fails TemplateError { fault: :unclosed_brace, position: 11 }
 }
