@@ -4,6 +4,7 @@ import ./context { Context }
 import ./escaping
 import ./placement
 import ./sentence { Piece }
+import ./trusted
 
 // Pieces are HTML, so a plain-text template is kept as the HTML that shows its characters.
 pub type Template { segments: List<Segment>, is_plain_text: Bool }
@@ -16,13 +17,17 @@ type Slot { name: Text, context: Context }
 // How a value's words are treated. These match inserted, pronoun and protected pieces.
 pub type Mark = ordinary | pronoun | protected
 
-pub data Value { text: Text, mark: Mark = :ordinary }
+// Its text is shown just as it is, unless it's trusted markup, which goes in unescaped.
+pub data Value { text: Text, mark: Mark = :ordinary, is_trusted_markup: Bool = false }
 
 // It's about the first placeholder that couldn't be filled.
 pub data FillError { name: Text, reason: Reason }
 
-pub table Reason | message: Str {
-  missing        | "has no value"
+pub table Reason       | message: Str {
+  missing              | "has no value"
+  markup_in_plain_text | "can't take markup, since the template is plain text"
+  markup_in_attribute  | "can't take markup, since it's in an attribute"
+  markup_not_whole     | "was given markup that leaves something open, or closes what it didn't open"
 }
 
 pub FillError is Shown {
@@ -86,22 +91,35 @@ pub fn Template.names(self) -> List<Text> {
 pub fn pieces_of(template: Template, values: Map<Text, Value>) -> List<Piece> fails FillError {
   template.segments.map(segment => match segment {
     :own(piece) => piece
-    :slot(slot) => slot.piece_for(values)
+    :slot(slot) => slot.piece_for(values, template.is_plain_text)
   })
 }
 
-fn Slot.piece_for(self, values: Map<Text, Value>) -> Piece fails FillError {
+fn Slot.piece_for(self, values: Map<Text, Value>, is_plain_text: Bool) -> Piece fails FillError {
   value = values.get(@name) else fail FillError { name: @name, reason: :missing }
-  text = if @context is :attribute {
-    escaping.for_attribute(value.text)
-  } else {
-    escaping.for_text(value.text)
-  }
+  if @refusal(value, is_plain_text) is some(reason) { fail FillError { name: @name, reason } }
 
+  text = @html_for(value)
   match value.mark {
     :ordinary => :inserted(text)
     :pronoun => :pronoun(text)
     :protected => :protected(text)
+  }
+}
+
+fn Slot.refusal(self, value: Value, is_plain_text: Bool) -> Reason? {
+  if not value.is_trusted_markup { return none }
+  if is_plain_text { return :markup_in_plain_text }
+  :text(enclosure) = @context else return :markup_in_attribute
+  if trusted.is_whole(value.text, enclosure) { none } else { :markup_not_whole }
+}
+
+fn Slot.html_for(self, value: Value) -> Text {
+  if value.is_trusted_markup { return value.text }
+  if @context is :text(_) {
+    escaping.for_text(value.text)
+  } else {
+    escaping.for_attribute(value.text)
   }
 }
 

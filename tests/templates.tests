@@ -194,3 +194,55 @@ test "the first fault is given, whether it's a brace or a place" {
   expect Template.html(`} <a href={u}>`) fails TemplateError { fault: :stray_brace, position: 1 }
   expect Template.html(`<a b="{x} {">`) fails TemplateError { fault: :unclosed_brace, position: 11 }
 }
+
+fn trusted(text: Str) -> Value { Value { text, is_trusted_markup: true } }
+
+test "trusted markup goes in unescaped, with any mark" {
+  template = Template.html(`près de {x}`)
+  place = trusted("<i>Le Havre</i><br>")
+  expect filled(template, [("x", place)]) == "près du <i>Havre</i><br>"
+  expect filled(template, [("x", Value { ..place, mark: :protected })])
+    == "près de <i>Le Havre</i><br>"
+  expect filled(template, [("x", Value { ..trusted("<i>le</i> aider"), mark: :pronoun })])
+    == "près de <i>l'</i>aider"
+}
+
+test "trusted markup has to be whole" {
+  broken = each("<i>Le Havre", "</b>", "<b><i>a</b></i>", "<!-- a", "a <")
+  expect filled(Template.html(`près de {x}`), [("x", trusted(broken))]) fails FillError {
+    name: "x",
+    reason: :markup_not_whole,
+  }
+}
+
+test "trusted markup can't end the element that it's put in" {
+  values: List<(Text, Value)> = [("x", trusted("<b><!-- </textarea> --></b>"))]
+  expect filled(Template.html(`<p>{x}</p>`), values) succeeds
+  expect filled(
+    Template.html(each(`<textarea>{x}</textarea>`, `<svg>{x}<script/></svg>`)),
+    values,
+  ) fails FillError { name: "x", reason: :markup_not_whole }
+}
+
+test "trusted markup only goes into an HTML template's visible text" {
+  values: List<(Text, Value)> = [("x", trusted(each("", "Le Havre", "<i>Le Havre</i>")))]
+  expect filled(
+    Template.html(each(`<a title="{x}">`, `{x}<a title="{x}">`)),
+    values,
+  ) fails FillError { name: "x", reason: :markup_in_attribute }
+  expect filled(Template.plain_text(`près de {x}`), values) fails FillError {
+    name: "x",
+    reason: :markup_in_plain_text,
+  }
+
+  expect filled(either_kind(`près de {y}`), values + ordinary([("y", "Agen")])) == "près d'Agen"
+}
+
+test "the first placeholder that can't be filled is named, whatever the reason" {
+  template = Template.html(`{a} {b} <i title="{a}">`)
+  expect filled(template, [("a", trusted("x"))]) fails FillError { name: "b", reason: :missing }
+  expect filled(template, [("a", trusted("<b>"))]) fails FillError {
+    name: "a",
+    reason: :markup_not_whole,
+  }
+}

@@ -1,0 +1,61 @@
+// Checks that trusted markup leaves the template around it as it was.
+import html
+import ./context { Enclosure }
+import ./markup
+
+// Whether it closes, in order, just the elements that it opens, and ends where a placeholder could
+// stand. It has to be whole both by itself and in the element that it's going into.
+pub fn is_whole(text: Str, enclosure: Enclosure) -> Bool {
+  not context.ends_in_open_tag(text)
+    and not context.ends_in_open_reference(text)
+    and is_whole_in(text, :ordinary)
+    and (enclosure is :ordinary or is_whole_in(text, enclosure))
+}
+
+fn is_whole_in(text: Str, enclosure: Enclosure) -> Bool {
+  // The filler is for a </> at the end, which is only found if something follows it.
+  source = enclosure.start_tag + text + context.filler
+  survey = context.survey(source)
+  if survey.context_at(source.size) != :text(enclosure) { return false }
+
+  var open = List<Text>()
+  for tag in markup.read(source).tags {
+    if tag.start < enclosure.start_tag.size { continue }
+    is_foreign = survey.context_at(tag.start) is :text(:foreign)
+    match effect_of(source[tag.start..tag.end], is_foreign) {
+      :opens(name) => open.push(name)
+      :closes(name) => if open.pop() != name { return false }
+      :closes_numbered => if not (open.pop() is some(name) and name[0].is_digit()) { return false }
+      :ends_foreign => return false
+      :nothing => {}
+    }
+  }
+
+  open.is_empty()
+}
+
+type Effect =
+  | opens(Text)
+  | closes(Text)
+  | closes_numbered  // </>
+  | ends_foreign     // A tag such as <b> closes all the SVG or MathML that it's in.
+  | nothing
+
+// `written` is one tag or comment.
+fn effect_of(written: Str, is_foreign: Bool) -> Effect {
+  if written == "</>" { return :closes_numbered }
+  if markup.numbered_tag_at(written) is some(numbered) {
+    if numbered.is_self_closing { return :nothing }
+    name = written[1..written.size - 1]
+    return if name.strip_prefix("/") is some(number) { :closes(number) } else { :opens(name) }
+  }
+
+  var tokens = html.tokenizer(written)
+  match tokens.next() else panic("a tag or a comment is a token") {
+    :start(tag) if is_foreign and html.is_breakout_tag(tag) => :ends_foreign
+    :start(tag) if tag.is_self_closing or html.is_void(tag.name) and not is_foreign => :nothing
+    :start(tag) => :opens(tag.name)
+    :end(name) => :closes(name)
+    :comment(_) | :text(_) => :nothing
+  }
+}
