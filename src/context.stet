@@ -9,15 +9,18 @@ pub type Context =
   | code_attribute
   | tag  // Anywhere else in a tag, or anywhere in one that never ends.
   | comment
-  | code      // A script, a style sheet or a frame's fallback.
-  | verbatim  // Visible text in which references aren't understood.
+  | code          // A script, a style sheet or a frame's fallback.
+  | foreign_code  // The same in SVG or MathML, where tags are still tags.
+  | verbatim      // Visible text in which references aren't understood.
 
 // An element that changes how the markup in it is read. SVG and MathML are foreign.
 pub table Enclosure | start_tag: Str {
   ordinary          | ""
   title             | "<title>"
   textarea          | "<textarea>"
-  foreign           | "<svg>"
+  svg               | "<svg>"
+  math              | "<math>"
+  html_in_foreign   | "<svg><desc>"
 }
 
 // Stands for a value. It takes up room, and is no part of a reference or the start of a tag.
@@ -75,8 +78,8 @@ fn Survey.add_token(edit self, token: html.Token, source: Str, start: Size) {
     }
     :comment(_) => @add(start + 1, :comment)
     :text(_) => {
-      is_cdata = source[start..].starts_with("<![CDATA[")
-      if is_cdata and @current() is :text(:ordinary | :foreign) { @add(start + 1, :verbatim) }
+      reads_markup = @current() is :text(enclosure) and enclosure is not :title | :textarea
+      if reads_markup and source[start..].starts_with("<![CDATA[") { @add(start + 1, :verbatim) }
     }
   }
 
@@ -85,27 +88,40 @@ fn Survey.add_token(edit self, token: html.Token, source: Str, start: Size) {
 
 // In SVG a script can have elements in it, and all of their text is still code.
 fn Survey.open_element(edit self, tag: html.Tag) {
-  inner = context_inside(tag) else return
+  inner = context_inside(tag, @current()) else return
   context = if @current() is :text(_) { inner } else { @current() }
   @open.push(Element { name: tag.name, context })
 }
 
 // Returns none if the tag leaves the context as it was. Only SVG and MathML can close with a />.
-fn context_inside(tag: html.Tag) -> Context? {
-  starts_foreign = tag.name is "svg" | "math"
-  if tag.is_self_closing and (tag.foreign or starts_foreign) { return none }
-  if not markup.shows_content(tag.name) { return :code }
-  if starts_foreign { return :text(:foreign) }
-  if tag.foreign {
-    return if html.is_integration_tag(tag.name) { :text(:ordinary) } else { none }
+fn context_inside(tag: html.Tag, outside: Context) -> Context? {
+  if tag.is_self_closing and (tag.foreign or tag.name is "svg" | "math") { return none }
+  if not markup.shows_content(tag.name) {
+    return if tag.foreign { :foreign_code } else { :code }
+  }
+
+  if tag.foreign and outside is :text(:svg | :math) {
+    if holds_html(tag.name, outside) { return :text(:html_in_foreign) }
+
+    // A nested one changes nothing, but its end tag mustn't be taken for the outer one's.
+    return if tag.name is "svg" | "math" { outside } else { none }
   }
 
   match tag.name {
+    "svg" => :text(:svg)
+    "math" => :text(:math)
     "title" => :text(:title)
     "textarea" => :text(:textarea)
     "xmp" | "plaintext" => :verbatim
     else => none
   }
+}
+
+// `html.is_integration_tag` doesn't tell SVG's names from MathML's.
+table holds_html(tag_name: Str, outside: Context) -> Bool {
+  "foreignobject" or "desc" or "title"    | :text(:svg)  => true
+  "mi" or "mo" or "mn" or "ms" or "mtext" | :text(:math) => true
+  _                                       | _            => false
 }
 
 const ends_tag_name = ascii_set(" \t\n\u{c}\r/>")

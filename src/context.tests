@@ -13,14 +13,16 @@ test at_bar {
   "<script>a</script>|"                     => :text(:ordinary)
   "<noscript>|"                             => :text(:ordinary)
   "<svg/>|"                                 => :text(:ordinary)
-  "<svg><title>|"                           => :text(:ordinary)
+  "<svg><title>|"                           => :text(:html_in_foreign)
   "<svg><svg></svg></svg>|"                 => :text(:ordinary)
   "<TITLE><b c='|'>"                        => :text(:title)
   "<title/>|"                               => :text(:title)
   "<textarea><!--|"                         => :text(:textarea)
-  "<math>|"                                 => :text(:foreign)
-  "<svg><style/><desc></desc>|"             => :text(:foreign)
-  "<svg><![CDATA[a]]>|"                     => :text(:foreign)
+  "<math><mi>|"                             => :text(:html_in_foreign)
+  "<math><title>|"                          => :text(:math)
+  "<svg><mi>|"                              => :text(:svg)
+  "<svg><style/><desc></desc>|"             => :text(:svg)
+  "<svg><![CDATA[a]]>|"                     => :text(:svg)
   `<a b="|">`                               => :attribute
   `</><a/b = 'c>"|'>`                       => :attribute
   `<a b=c d="e"f="|"/>`                     => :attribute
@@ -51,10 +53,10 @@ test at_bar {
   "<script><!--<script></script>|"          => :code
   "<style>|"                                => :code
   `<iframe><a b="|"></iframe>`              => :code
-  "<svg><script><g/>|"                      => :code
-  "<svg><style><desc>|"                     => :code
-  "<svg><script><script></script></style>|" => :code
-  "<svg><style><![CDATA[|]]>"               => :code
+  "<svg><script><g/>|"                      => :foreign_code
+  "<svg><style><desc>|"                     => :foreign_code
+  "<svg><script><script></script></style>|" => :foreign_code
+  "<svg><style><![CDATA[|]]>"               => :foreign_code
   "<xmp>|</xmp>"                            => :verbatim
   "<plaintext></plaintext>|"                => :verbatim
   "<svg>a</><![CDATA[|]]>"                  => :verbatim

@@ -49,7 +49,7 @@ fn placeholder_fault(here: Context, before: Str) -> Fault? {
     :tag => :in_tag
     :comment if before.ends_with("</") => :completes_tag  // The filler made a comment of it.
     :comment => :in_comment
-    :code => :in_code
+    :code | :foreign_code => :in_code
     :verbatim => :in_verbatim_text
   }
 }

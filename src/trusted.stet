@@ -21,7 +21,7 @@ fn is_whole_in(text: Str, enclosure: Enclosure) -> Bool {
   var open = List<Text>()
   for tag in markup.read(source).tags {
     if tag.start < enclosure.start_tag.size { continue }
-    is_foreign = survey.context_at(tag.start) is :text(:foreign)
+    is_foreign = survey.context_at(tag.start) is :text(:svg | :math) | :foreign_code
     match effect_of(source[tag.start..tag.end], is_foreign) {
       :opens(name) => open.push(name)
       :closes(name) => if open.pop() != name { return false }

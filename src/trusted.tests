@@ -27,8 +27,13 @@ test is_whole {
   "<b>", :title                                   => false
   "<title></title>", :title                       => false
   "<!-- </textarea><textarea> -->", :textarea     => false
-  "<tspan>a</tspan>", :foreign                    => true
-  "<b>a</b>", :foreign                            => false
-  "<link>", :foreign                              => false
-  "<![CDATA[ >", :foreign                         => false
+  "<tspan>a</tspan>", :svg                        => true
+  "<b>a</b>", :svg                                => false
+  "<b>a</b>", :html_in_foreign                    => true
+  "<title><br></title>", :svg                     => true
+  "<title><br></title>", :math                    => false
+  "<iframe><br></iframe>", :ordinary              => true
+  "<iframe><br></iframe>", :svg                   => false
+  "<link>", :svg                                  => false
+  "<![CDATA[ >", :svg                             => false
 }

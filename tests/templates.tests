@@ -224,6 +224,12 @@ test "trusted markup can't end the element that it's put in" {
   ) fails FillError { name: "x", reason: :markup_not_whole }
 }
 
+test "trusted markup that's a comment by itself can't open a CDATA section in SVG's HTML" {
+  expect filled(Template.html(`<svg><desc>{x}</desc></svg>`), [
+    ("x", trusted("<![CDATA[>")),
+  ]) fails FillError { name: "x", reason: :markup_not_whole }
+}
+
 test "trusted markup only goes into an HTML template's visible text" {
   values: List<(Text, Value)> = [("x", trusted(each("", "Le Havre", "<i>Le Havre</i>")))]
   expect filled(

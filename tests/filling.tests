@@ -1,0 +1,277 @@
+// Checks the rules that must always hold of templates, on jumbles of words, placeholders and broken
+// markup. What a browser would find is worked out from the filled text alone.
+import elision { Mark, Piece, Rules, Template, Value }
+import html
+import random
+import ../demo/french
+import ./hostile { pick }
+
+const words: List<Text> = [
+  "de ",
+  "De ",
+  "à ",
+  "le ",
+  "Le ",
+  "les ",
+  "ami",
+  "hibou",
+  " ",
+  "\n",
+  "l'",
+  "«",
+  "\{",
+  "}",
+  "é",
+]
+
+const clutter: List<Text> = [
+  "<b>",
+  "</b>",
+  "<br>",
+  "<q>",
+  "<0>",
+  "</0>",
+  "</>",
+  "<a ",
+  "<a b=",
+  `<a b="`,
+  `<a b="`,
+  "<a b='",
+  ` c="`,
+  ` onclick="`,
+  "\"",
+  "'",
+  `">`,
+  `">`,
+  "'>",
+  ">",
+  "/>",
+  "=",
+  "<",
+  "</",
+  "<1",
+  "&",
+  "&#",
+  "&am",
+  "p;",
+  ";",
+  "&amp;",
+  "<!--",
+  "-->",
+  "<!",
+  "<script>",
+  "</script>",
+  "<style/>",
+  "<title>",
+  "</title>",
+  "</ti",
+  "tle>",
+  "<textarea>",
+  "<iframe>",
+  "</iframe>",
+  "<xmp>",
+  "<svg>",
+  "</svg>",
+  "<desc>",
+  "<![CDATA[",
+  "]]>",
+]
+
+// Each could finish some of the clutter.
+const endings: List<Text> = ["b", "amp", "amp;", "t", "tle", "39", "2", "/", "!--", "--", "]]"]
+
+const names: List<Text> = ["a", "b", "c"]
+
+// A template as its author thinks of it. A placeholder is an inserted piece that holds its name.
+fn draft(edit rng: random.Rng) -> List<Piece> {
+  var pieces = List<Piece>()
+  for _ in 0..1 + rng.below(4) {
+    pieces.push(:fixed(jumbled(edit rng, [words, words, clutter])))
+    marked = pick(edit rng, ["le ", "Les ", "ami"] + [pick(edit rng, clutter)])
+    pieces.push(match rng.below(8) {
+      0 => :pronoun(marked)
+      1 => :protected(marked)
+      else => :inserted(pick(edit rng, names))
+    })
+  }
+
+  pieces + [Piece.fixed(jumbled(edit rng, [words, clutter]) + pick(edit rng, ["", `">`, "'>"]))]
+}
+
+fn jumbled(edit rng: random.Rng, kinds: [List<Text>]) -> Text {
+  var text = ""
+  for _ in 0..rng.below(4) {
+    kind = rng.below(kinds.size)
+    text.add(pick(edit rng, kinds[kind]))
+  }
+
+  text
+}
+
+// `spelled` says how to write the template's own text.
+fn written(pieces: [Piece], spelled: fn(Str) -> Text) -> Text {
+  pieces
+    .map(piece => match piece {
+      :fixed(text) => spelled(text).replace("\{", "\{\{").replace("}", "}}")
+      :inserted(name) => "\{{name}}"
+      :pronoun(text) => "\{pronoun:{spelled(text)}}"
+      :protected(text) => "\{protected:{spelled(text)}}"
+    })
+    .join("")
+}
+
+fn plain_values(edit rng: random.Rng) -> Map<Text, Value> {
+  var values = Map<Text, Value>()
+  for name in names {
+    text = jumbled(edit rng, [words, clutter, endings])
+    values[name] = Value {
+      text,
+      mark: [Mark.ordinary, :ordinary, :pronoun, :protected][rng.below(4)],
+    }
+  }
+
+  values
+}
+
+// Calls `check` on the drafts that are accepted as HTML, which has to be a fair share of them.
+fn with_accepted(seed: u32, check: fn([Piece], Template, Map<Text, Value>)) {
+  var rng = random.new(seed), accepted = 0
+  for _ in 0..200 {
+    pieces = draft(edit rng)
+    template = Template.html(written(pieces, text => text)) catch _ { continue }
+    check(pieces, template, plain_values(edit rng))
+    accepted += 1
+  }
+
+  expect accepted > 20
+}
+
+// It's in no word list, and has nothing to escape.
+fn stand_in(name: Str) -> Text { "⟦{name}⟧" }
+
+// Each tag with its attributes, each comment, and the text between them, as a browser has them.
+fn seen(source: Str) -> List<(Text, Text)> {
+  var found: List<(Text, Text)> = [("text", "")]
+  for token in html.tokens(source) {
+    match token {
+      :text(text) => found[found.size - 1].1.add(text)
+      :start(tag) => {
+        found.push(("<{tag.name} {tag.is_self_closing}", ""))
+        for (name, value) in tag.attributes { found.push(("attribute {name}", value)) }
+      }
+      :end(name) => found.push(("</{name}", ""))
+      :comment(text) => found.push(("comment {text}", ""))
+    }
+
+    if token is not :text(_) { found.push(("text", "")) }
+  }
+
+  found
+}
+
+test "a plain value changes no tag or attribute, and is seen as it was given" (seed: u32) {
+  rules = french.rules()
+  with_accepted(seed, (pieces, template, values) => {
+    harmless =
+      pieces.map(piece => if piece is :inserted(name) { stand_in(name) } else { piece.text() })
+    var expected = seen(harmless.join(""))
+    for name, value in values {
+      for edit (_, text) in expected { text = text.replace(stand_in(name), value.text) }
+    }
+
+    expect seen(elision.fill(template, values, Rules.new())) == expected
+
+    // With rules, only the text differs.
+    resolved = seen(elision.fill(template, values, rules))
+    expect resolved.filter(((kind, _)) => kind != "text")
+      == expected.filter(((kind, _)) => kind != "text")
+  })
+}
+
+fn escaped(text: Str, is_in_attribute: Bool) -> Text {
+  text.char_list()
+    .map(char => match char {
+      '&' => "&amp;"
+      '<' => "&lt;"
+      '>' => "&gt;"
+      '"' if is_in_attribute => "&quot;"
+      '\'' if is_in_attribute => "&#39;"
+      else => "{char}"
+    })
+    .join("")
+}
+
+fn by_hand(pieces: [Piece], values: Map<Text, Value>) -> List<Piece> {
+  harmless = List.filled_by(pieces.size, at => {
+    if pieces[at] is :inserted(_) { stand_in("{at}") } else { pieces[at].text() }
+  })
+
+  shown = seen(harmless.join("")).filter(((kind, _)) => kind == "text")
+  List.filled_by(pieces.size, at => {
+    :inserted(name) = pieces[at] else return pieces[at]
+    value = values.get(name) else panic("each name has a value")
+    text = escaped(value.text, not shown.any(((_, run)) => run.contains(harmless[at])))
+    match value.mark {
+      :ordinary => Piece.inserted(text)
+      :pronoun => :pronoun(text)
+      :protected => :protected(text)
+    }
+  })
+}
+
+test "a filled template gives what its pieces would, cut and escaped by hand" (seed: u32) {
+  rules = french.rules()
+  with_accepted(seed, (pieces, template, values) => {
+    expect elision.fill(template, values, rules) == elision.resolve(by_hand(pieces, values), rules)
+  })
+}
+
+test "plain text is worded like HTML that shows the same characters" (seed: u32) {
+  rules = french.rules()
+  var rng = random.new(seed)
+  for _ in 0..200 {
+    (pieces, values) = (draft(edit rng), plain_values(edit rng))
+    as_text = Template.plain_text(written(pieces, text => text))
+    as_html = Template.html(written(pieces, text => {
+      text.char_list().map(char => "&#{Int(char)};").join("")
+    }))
+
+    expect elision.fill(as_text, values, rules)
+      == html.unescape(elision.fill(as_html, values, rules))
+  }
+}
+
+test "trusted markup that's accepted leaves the tags after it as they were" (seed: u32) {
+  var rng = random.new(seed), accepted = 0
+  for _ in 0..400 {
+    before = pick(edit rng, ["", "<p>", "<title>", "<textarea>", "<svg>", "<math>", "<svg><desc>"])
+    after = "|<style/><b>&amp;</b></style></title></textarea><g></desc><g></svg><g>"
+    text = jumbled(edit rng, [clutter]) + pick(edit rng, ["", "</b>", "</svg>", "-->", "</title>"])
+    values: Map<Text, Value> = Map.of_pairs([("x", Value { text, is_trusted_markup: true })])
+    filled = elision.fill(Template.html("{before}\{x}{after}"), values, Rules.new()) catch _ {
+      continue
+    }
+
+    expect filled == before + text + after
+    expect tokens_after_bar(filled) == tokens_after_bar(before + after)
+    accepted += 1
+  }
+
+  expect accepted > 10
+}
+
+fn tokens_after_bar(source: Str) -> List<html.Token>? {
+  tokens = html.tokens(source)
+  at = try tokens.find_where(token => token is :text(text) and text.contains("|"))
+  tokens[at + 1..].filter(token => token is not :text(_))
+}
+
+test "any text is refused at a brace, or else fills with plain values" (text: Text, value: Text) {
+  template = Template.html(text) catch error {
+    expect text.char_list()[error.position - 1] is '{' | '}'
+    return
+  }
+
+  values = Map.of(template.names(), name => (name, Value { text: value }))
+  expect elision.fill(template, values, french.rules()) succeeds
+}
