@@ -1,0 +1,69 @@
+// Reads and fills templates far larger than any sentence, in shapes that would take minutes in
+// quadratic time.
+import elision { Template, Value }
+import ../demo/french
+
+const count = 100_000
+
+data WrongText { shape: Text }
+
+// Gives every name the same value.
+fn check(shape: Str, text: Str, value: Value, expected: Str, is_html: Bool = true) {
+  rules = french.rules()
+  start = Clock.monotonic()
+  template = if is_html { Template.html(text) } else { Template.plain_text(text) }
+  values = Map.of(template.names(), name => (name, value))
+  if elision.fill(template, values, rules) != expected { fail WrongText { shape } }
+  Console.print("{shape}: {expected.size} bytes in {Clock.monotonic() - start}")
+}
+
+// Repeats the text, with a new number for each #.
+fn numbered(text: Str) -> Text {
+  List.filled_by(count, at => text.replace("#", "{at}")).join("")
+}
+
+fn main() {
+  havre = Value { text: "Le Havre" }
+  check(
+    "many names",
+    numbered(`Près de <b>{n#}</b>. `),
+    havre,
+    "Près du <b>Havre</b>. ".repeat(count),
+  )
+  check(
+    "many names in plain text",
+    numbered(`<#> & de {n#}. `),
+    havre,
+    numbered("<#> & du Havre. "),
+    is_html: false,
+  )
+  check("many attributes", "<a{numbered(` a#="{n#}"`)}>", havre, "<a{numbered(` a#="Le Havre"`)}>")
+  check(
+    "many values in one attribute",
+    "<a b='{numbered(`{n#}`)}'>",
+    Value { text: "'" },
+    "<a b='{"&#39;".repeat(count)}'>",
+  )
+  check("many marks in one word", `{protected:a}b`.repeat(count), havre, "ab".repeat(count))
+  check("many literal braces", `é{{}}`.repeat(count), havre, `é{}`.repeat(count))
+  check(
+    "a long value",
+    `de {x}`,
+    Value { text: "é<&".repeat(count) },
+    "d'{"é&lt;&amp;".repeat(count)}",
+  )
+  check(
+    "many trusted values in deep SVG",
+    numbered(`<svg>{n#}`),
+    Value { text: "<g>a</g>", is_trusted_markup: true },
+    "<svg><g>a</g>".repeat(count),
+  )
+
+  nested = "{"<b><0>".repeat(count)}Anne{"</></b>".repeat(count)}"
+  check(
+    "deep trusted markup",
+    `de {x}`,
+    Value { text: nested, is_trusted_markup: true },
+    "d'{nested}",
+  )
+}
