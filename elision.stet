@@ -29,6 +29,15 @@ pub type Reason = templates.Reason
 // Puts a value in each of a template's placeholders, and fixes the small words around them. Values
 // that the template doesn't name are ignored.
 pub fn fill(template: Template, values: Map<Text, Value>, rules: Rules) -> Text fails FillError {
+  // A template always fills when each name has a plain value, and never when one has no value.
+  claim if template.names()
+      .all(name => values.get(name) is some(value) and not value.is_trusted_markup) {
+    succeeds
+  }
+
+  claim if succeeds { template.names().all(name => values.has(name)) }
+  claim if fails FillError(error) { templates.is_first_unfilled(error.name, template, values) }
+
   templates.finish(template, resolve(templates.pieces_of(template, values), rules))
 }
 

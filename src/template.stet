@@ -78,17 +78,77 @@ fn plain_segment(part: Part) -> Segment {
   }
 }
 
+spec fn has_placeholder(segments: [Segment], name: Str) -> Bool {
+  any segment in segments { segment is :slot(slot) and slot.name == name }
+}
+
 // The names of its placeholders, each once, in order of first use.
 pub fn Template.names(self) -> List<Text> {
+  claim every name: Text { result.has(name) == has_placeholder(@segments, name) }
+  claim result.all_distinct(name => name)
+
   var names = Set<Text>()
-  for segment in @segments {
+  for at, segment in @segments {
+    invariant every name: Text { names.has(name) == has_placeholder(@segments[..at], name) }
+
     if segment is :slot(slot) { names.add(slot.name) }
   }
 
   names.keys()
 }
 
+// Any plain value will do. Trusted markup has to be whole, and in an HTML template's visible text.
+spec fn can_fill(segment: Segment, template: Template, values: Map<Text, Value>) -> Bool {
+  :slot(slot) = segment else return true
+  value = values.get(slot.name) else return false
+  not value.is_trusted_markup
+    or not template.is_plain_text
+      and slot.context is :text(enclosure)
+      and trusted.is_whole(value.text, enclosure)
+}
+
+pub spec fn is_first_unfilled(name: Str, template: Template, values: Map<Text, Value>) -> Bool {
+  any i, segment in template.segments {
+    segment is :slot(slot)
+      and slot.name == name
+      and not can_fill(segment, template, values)
+      and every earlier in 0..i { can_fill(template.segments[earlier], template, values) }
+  }
+}
+
+// The template's own pieces are as they were read, and each placeholder has become one piece.
+spec fn are_pieces_of(pieces: [Piece], template: Template, values: Map<Text, Value>) -> Bool {
+  pieces.size == template.segments.size and every i, segment in template.segments {
+    match segment {
+      :own(piece) => pieces[i] == piece
+      :slot(slot) => values.get(slot.name) is some(value) and is_written(value, slot, pieces[i])
+    }
+  }
+}
+
+// The piece has the value's mark. Unless the value is trusted, nothing in it can start or end a
+// tag, or end the attribute that it's in.
+spec fn is_written(value: Value, slot: Slot, piece: Piece) -> Bool {
+  has_mark = match value.mark {
+    :ordinary => piece is :inserted(_)
+    :pronoun => piece is :pronoun(_)
+    :protected => piece is :protected(_)
+  }
+
+  has_mark
+    and if value.is_trusted_markup {
+      piece.text() == value.text
+    } else {
+      escaping.has_no_brackets(piece.text())
+        and (slot.context is :text(_) or escaping.has_no_quotes(piece.text()))
+    }
+}
+
 pub fn pieces_of(template: Template, values: Map<Text, Value>) -> List<Piece> fails FillError {
+  claim succeeds == every segment in template.segments { can_fill(segment, template, values) }
+  claim if fails FillError(error) { is_first_unfilled(error.name, template, values) }
+  claim if succeeds { are_pieces_of(result, template, values) }
+
   template.segments.map(segment => match segment {
     :own(piece) => piece
     :slot(slot) => slot.piece_for(values, template.is_plain_text)
