@@ -3,7 +3,7 @@ Fixes the small words around inserted values in French and similar languages. A 
 
 Add it to a Stet project with `stet add DIR local/elision`, where DIR is this folder.
 
-    import local/elision { Elision, Merge, Rules }
+    import local/elision { Elision, Merge, Rules, Template, Value }
 
     fn main() {
       french = Rules.new(
@@ -13,17 +13,52 @@ Add it to a Stet project with `stet add DIR local/elision`, where DIR is this fo
         blocks_elision: ["hibou*", "Havre"],
       )
 
-      // Prints "près d'<b>Orléans</b>", "près du <b>Havre</b>" and "près de <b>l'étang</b>".
-      for place in ["Orléans", "Le Havre", "le étang"] {
-        pieces: List<elision.Piece> = [:fixed("près de <b>"), :inserted(place), :fixed("</b>")]
-        Console.print(elision.resolve(pieces, french))
+      // Prints "près d'<b>Orléans</b>", "près du <b>Havre</b>" and "près d'<b>A &amp; B</b>".
+      near = Template.html(`près de <b>{lieu}</b>`)
+      for place in ["Orléans", "Le Havre", "A & B"] {
+        Console.print(elision.fill(near, Map.of_pairs([("lieu", Value { text: place })]), french))
       }
     }
 
 demo/main.stet is a longer program, and demo/french.stet has fuller French rules to start from.
 
+## Templates
+Read a template once, with `Template.html(text)` or `Template.plain_text(text)`. Then `fill(template, values, rules)` returns its text for each Map from names to values. In Stet code, write a template in backticks, since braces in quotes interpolate.
+
+| Write | For |
+|-|-|
+| `{nom}` | A placeholder. A name has ASCII letters, digits and `_`, and case matters. It may recur |
+| `{pronoun:le}` | The template's own words, which may elide but never merge |
+| `{protected:Le Monde}` | The template's own words, which never change |
+| `{{` and `}}` | Literal braces. Any other brace is refused |
+
+`template.names()` lists the names, each once, in order of first use. A template that's refused fails with a `TemplateError`, which has the first `fault`, and the `position` of its brace in characters from 1.
+
+Small words are only fixed beside a value or marked words, as they are where [pieces](#pieces) meet. So write the full forms there, "de le {x}" and not "du {x}".
+
+### Values
+| Value | What it is |
+|-|-|
+| `Value { text }` | Plain text, which readers see as you gave it. Its braces are just characters |
+| `Value { text, mark: :pronoun }` | Its words may elide, but never merge |
+| `Value { text, mark: :protected }` | A title or a person's name, whose words never change |
+| `Value { text, is_trusted_markup: true }` | HTML that goes in unescaped, with any mark. Never use it for what your users wrote |
+
+Unused values are ignored. If a value is missing or isn't allowed, `fill` fails with a `FillError`, which has the `name` of the first such placeholder and a `reason`.
+
+### HTML templates
+- **A placeholder may stand in visible text, or in an attribute's quoted value,** where it makes no meeting point. Marked words may stand only in visible text.
+- **Both are refused anywhere else:** elsewhere in a tag, in a comment, script, style sheet or frame's fallback, in an attribute that holds code (`on…`, `style`, `srcdoc`), or where they could complete a tag or a reference, as in `<{x}>` and `&{x};`. They're also refused in a tag that never ends, and in `<xmp>`, `<plaintext>` and CDATA, where nothing can be escaped.
+- **A plain value's `&`, `<` and `>` are escaped,** and in an attribute so are `"` and `'`. Nothing else is, so a browser treats its spaces, line endings and NULs as it does any others.
+- **Addresses aren't checked.** `<a href="{url}">` takes `javascript:…` like any other value, and nothing is percent-encoded. Check an address before you insert it.
+- **Trusted markup only goes into visible text, and must be whole.** It closes, in order, just the elements that it opens, and ends where a placeholder could stand in visible text. Self-closing tags, and those such as `<br>`, need no closing.
+- **The template itself is trusted.** Its own markup comes back as it was written, scripts included.
+
+### Plain-text templates
+Nothing is markup and nothing is escaped, so `<stdin>` and `&amp;` are just characters, in the template and in values. The wording is what an HTML template showing the same characters would give. Trusted markup isn't allowed.
+
 ## Pieces
-`resolve(pieces, rules)` returns the text. `resolve_pieces` returns the same pieces with their new text. Neither can fail.
+If you cut and escape a sentence yourself, as in `[:fixed("près de "), :inserted(place)]`, `resolve(pieces, rules)` returns the text. `resolve_pieces` returns the same pieces with their new text. Neither can fail.
 
 | Piece | What it's for | Its words |
 |-|-|-|
@@ -56,9 +91,15 @@ Where several elisions or merges fit, the first one listed applies.
 **Rules must be trusted,** so don't take them from your program's users. Under rules that elide and merge one word again and again, time is quadratic in the length of the text.
 
 ## What's proved
-These hold for any rules and any pieces, whenever the call returns.
+These hold for any rules, templates, values and pieces, whenever the call returns.
 
-Of the text that comes back (the claims are in elision.stet and src/rewrite.stet):
+Of a template that was accepted (elision.stet, src/template.stet and src/escaping.stet):
+- It fills whenever each of its names has a plain value, and never when one has no value. A failure names the first placeholder that can't be filled.
+- Its list of names has just those of the placeholders that were read, each once.
+- Each placeholder becomes one piece with its value's mark, among the template's own pieces. A plain value's piece has no `<` or `>`, and no quotes if it was found to be in an attribute. Finding where a placeholder stands is only tested.
+- Trusted markup is refused unless it was found to be whole, and to be in an HTML template's visible text.
+
+Of the text that comes back from pieces (the claims are in elision.stet and src/rewrite.stet):
 - Everything that was read as markup comes back unchanged and in order, and each piece keeps its mark.
 - The only characters that change are those of small words that the rules name, and the spaces after them.
 - No word changes if any of it is in a protected piece. No word merges if any of it is in a pronoun.
@@ -77,6 +118,10 @@ When `Rules.new` accepts the rules, it keeps every elision and merge in order, w
 The proofs take as given how the text was split into markup and words, which words are at a meeting point, what counts as a letter, and which spellings are the same word. They also assume the claims of Stet's `std`, `html` and `unicode`.
 
 ## What's only tested
+- Reading a template: its braces, the order of its names, where a placeholder may stand, and which fault comes first. So is telling whether trusted markup is whole.
+- That a plain value never adds, removes or breaks a tag or an attribute, and is seen as it was given. That's checked with the `html` package's tokenizer, on generated templates with broken markup.
+- That a filled template gives the same text as its pieces would, cut and escaped by hand, and that plain text is worded like HTML, on generated templates.
+- That time grows in step with the template and the result. Reading and filling one with 100,000 names takes about a third of a second and 330 MB.
 - Telling markup from text, and that a new spelling never makes or breaks a tag. On generated sentences with broken markup and tangled rules, a second reader finds the same tags, numbered tags, comments, scripts and invisible characters, in the same order.
 - Splitting the text into words, and finding the meeting points, quotation marks and breaks. That's compared with a plain model, with and without markup, and with examples in four languages.
 - That a value inside a tag or a comment gives the same text as if it were typed there, on generated sentences, and that pieces meet at every other cut in and around a tag.
@@ -88,4 +133,4 @@ The proofs take as given how the text was split into markup and words, which wor
 - That time grows in step with the text, up to 3 MB under the demo's French rules. That takes about half a second and 300 MB. Time can be quadratic under rules where the same word can elide and then merge again and again. Under such rules, a value of 8,000 words took 4 seconds.
 
 ## What's checked at run time
-Some indexes and slices, and that the HTML tokenizer only moves forward. A bug there would panic. So it's only tested that `resolve` never panics, and that reading the text ends.
+Some indexes and slices, and that the HTML tokenizer only moves forward. A bug there would panic. So it's only tested that `resolve`, `fill` and reading a template never panic, and that reading the text ends.

@@ -1,7 +1,8 @@
 // Fixes the small words around inserted values in French and similar languages, so that "de" and
 // "le Havre" make "du Havre", and "de" and "<b>Orléans</b>" make "d'<b>Orléans</b>".
 //
-// Build a language's `Rules` once, and pass them to `resolve` with each sentence's pieces.
+// Build a language's `Rules` and read each `Template` once, and pass them to `fill` with the
+// values. For a sentence that's already cut into pieces and escaped, there's `resolve`.
 
 pub module
 

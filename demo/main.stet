@@ -1,26 +1,19 @@
 // A program that uses the package. It puts places, nouns and titles into French sentences.
-import elision
+import elision { Template, Value }
 import ./french
+
+// Prints a template once for each value of its {x}.
+fn show(text: Str, values: [Text], rules: elision.Rules, mark: elision.Mark = :ordinary) {
+  template = Template.html(text)
+  for value in values {
+    Console.print(elision.fill(template, Map.of_pairs([("x", Value { text: value, mark })]), rules))
+  }
+}
 
 fn main() {
   rules = french.rules()
-  for place in ["Paris", "Orléans", "Le Havre", "les Alpes", "Hongrie"] {
-    Console.print(
-      elision.resolve([:fixed("Je viens de <b>"), :inserted(place), :fixed("</b>.")], rules)
-    )
-  }
-
-  for animal in ["chat", "ours", "hibou"] {
-    Console.print(elision.resolve([:fixed("Une photo de le "), :inserted(animal)], rules))
-  }
-
-  for verb in ["signaler", "aider"] {
-    Console.print(elision.resolve([:fixed("Merci de "), :pronoun("le "), :inserted(verb)], rules))
-  }
-
-  for title in ["Antigone", "Les Misérables"] {
-    Console.print(
-      elision.resolve([:fixed("La fin de <i>"), :protected(title), :fixed("</i>")], rules)
-    )
-  }
+  show(`Je viens de <b>{x}</b>.`, ["Paris", "Orléans", "Le Havre", "les Alpes", "Hongrie"], rules)
+  show(`Une photo de le {x}`, ["chat", "ours", "hibou"], rules)
+  show(`Merci de {pronoun:le} {x}`, ["signaler", "aider"], rules)
+  show(`La fin de <i>{x}</i>`, ["Antigone", "Les Misérables"], rules, :protected)
 }
