@@ -1,13 +1,12 @@
 # Notes
 
 ## Open questions about the spec
-- **May a placeholder stand in `<xmp>`, `<plaintext>` or a CDATA section?** Their text is visible, but readers would see `&lt;` where the value had `<`. That breaks rule 9, so it's refused.
-- **May a placeholder stand in the quoted value of a tag that never ends, or of an end tag?** A browser drops those values, and the cause is usually a missing quote, as in `<a title="Photo>de {nom}</a>`. So it's refused.
+- **Should a vowel sound win over `blocks_elision`?** The ticket says that the word then counts as starting with a vowel "however it's spelled", but rule 3 says that nothing ever elides before a listed word. Rule 3 wins, so "Hollande" with a vowel sound still gives "de Hollande". A name that has to go both ways should be left off the list, and given a consonant sound where it needs one.
 
 ## Rules that must always hold
 1. Elision is settled before merging: I get "de l'ami", and never "du ami".
 2. A word that I marked as a pronoun never merges, and no word of a protected title ever changes.
-3. A word that I listed as blocking elision, such as "hibou", is never elided before.
+3. A word that I listed as blocking elision, such as "hibou", is never elided before, even if it has a vowel sound.
 4. My tags all come back, unchanged and in order, so balanced tags stay balanced.
 5. A second pass changes nothing, whether it gets the resolved pieces or the whole text as one fixed piece.
 6. No meeting point is missed, and nothing else is touched: only the small words that my rules name, and the spaces after them.
@@ -16,6 +15,8 @@
 9. Whatever a plain value holds, it never adds, removes or breaks a tag or an attribute, and readers see it as I gave it, apart from the small words that my rules change.
 10. A filled template gives the same text as its pieces would, cut and escaped by hand.
 11. A template that was accepted always fills when each name has a plain value.
+12. Nothing elides before a word that I gave a consonant sound.
+13. A sentence in which no value has a sound comes out as it did before there were sounds.
 
 ## Other rules
 - A meeting point is a place where two pieces meet, and not every pair of words. So `de le {ami}` and `de {le ami}` are both fixed, while "Merci de le dire" in the middle of a template is left as its author wrote it.
@@ -47,7 +48,13 @@
 - A refusal's position counts Unicode code points, so an accent that's encoded separately counts as one.
 - Marked words are the template's own text, so in HTML they may hold tags and references, as in `{protected:Le <i>Monde</i>}`. They have to start and end in visible text, and can't end partway through a tag or a reference.
 - After an `&` and any letters or digits, a placeholder is taken to complete a reference, whether or not one starts that way. So `R&D{x}` is refused, and `R&amp;D{x}` isn't. Numbered tags count as tags, so `<1{x}` is refused too.
+- A placeholder is refused in `<xmp>`, `<plaintext>` and CDATA, where readers would see `&lt;` for a value's `<`. It's also refused in the quoted value of an end tag or of a tag that never ends, which a browser drops.
 - The text of a `<title>` or a `<textarea>` is visible text.
 - The `encoding` of MathML's `<annotation-xml>` counts as code, since it decides how the tags after it are read.
 - In trusted markup, a numbered tag has to be closed too, by its own end tag or by `</>`. So does an element whose end tag HTML lets you leave out, such as `<p>`.
 - Trusted markup isn't whole if it would end a `<title>`, a `<textarea>`, an `<svg>` or a `<math>` that the template put it in. So inside `<svg>` it can't have a tag such as `<b>`. `<script/>` and `<title/>` aren't whole either, since HTML leaves them open.
+- A sound belongs to the word that has the value's first letter or digit. So a value such as "-" or "…" has no word, and "(Ypres)" with a vowel sound still gives "de (Ypres)".
+- If a value starts by continuing a word, its sound does nothing, even if more words follow in it.
+- A word keeps its sound when it elides, and a merged word has its first word's sound. So a consonant sound on the "à" of `jusque {à} le port` gives "jusque au port", and one on `beaucoup de {des amis}` still gives "beaucoup d'amis".
+- A resolved piece loses its sound if its first word has gone into an earlier piece, since a second pass would give the sound to the next word.
+- A fixed piece isn't a value, but if it's given a sound, that works as a value's does.
