@@ -2,12 +2,19 @@
 // Nothing here depends on the order in which `settle` works.
 import ./rules { Form, Rules }
 import ./sentence { Piece, Sentence, Word }
+import ./spelling { Sound }
 
 part proofs/outcome
 
 // The key of the word that `word` could elide before, unless something parts them.
 pub spec fn key_after(word: Word, next: Word?) -> Text? {
   if word.gap is :barrier { none } else { next?.key }
+}
+
+// The sound of the word that starts at read[at]. A merged word has that of its first word.
+pub spec fn sound_at(at: Int, read: [Word]) -> Sound? {
+  word = read.get(at) else return none
+  word.sound
 }
 
 // Whether the rules make `word` of the words that it stands for, given the word after it.
@@ -31,7 +38,10 @@ pub spec fn can_make(
   decreases to - from
 
   if not (0 <= from < to <= read.size) { return false }
-  if to == from + 1 { return is_form_of(key, read[from].key, next_key, rules) }
+  next_sound = sound_at(to, read)
+  if to == from + 1 {
+    return is_form_of(key, read[from].key, next_key, next_sound, rules)
+  }
 
   any cut in from + 1..to {
     any rule in rules.merges {
@@ -40,24 +50,33 @@ pub spec fn can_make(
         and can_make(rule.first_key, from, cut, rule.second_key, read, rules)
         and can_make(rule.second_key, cut, to, next_key, read, rules)
         // Elision comes first, so the second word merges only if it can't elide.
-        and not (next_key is some(next) and rules.can_elide(rule.second_key, next))
-        and is_form_of(key, rule.becomes.key, next_key, rules)
+        and not (next_key is some(next) and rules.can_elide(rule.second_key, next, next_sound))
+        and is_form_of(key, rule.becomes.key, next_key, next_sound, rules)
     }
   }
 }
 
 // Whether `key` is `full` itself, or what that elides to.
-spec fn is_form_of(key: Text, full: Text, next_key: Text?, rules: Rules) -> Bool {
+spec fn is_form_of(
+  key: Text,
+  full: Text,
+  next_key: Text?,
+  next_sound: Sound?,
+  rules: Rules,
+) -> Bool {
   key == full
-    or next_key is some(next)
-      and any form: Form { form.key == key and rules.elides_to(full, next, form) }
+    or next_key is some(next) and any form: Form {
+      form.key == key and rules.elides_to(full, next, next_sound, form)
+    }
 }
 
-// It's at every meeting point that it was read at, and its text only changes along with its key.
+// It's at every meeting point that it was read at, it has its first word's sound, and its text only
+// changes along with its key.
 pub spec fn keeps_its_place(word: Word, read: [Word]) -> Bool {
   if not (word.from < word.to <= read.size) { return false }
   (first, last) = (read[word.from], read[word.to - 1])
   word.gap == last.gap
+    and word.sound == first.sound
     and (word.starts_piece or not first.starts_piece)
     and (word.ends_piece or not last.ends_piece or word.to == read.size)
     and (is_merged(word) or word.key != first.key or word.text == first.text)
@@ -71,7 +90,7 @@ pub spec fn merged_too_soon(word: Word, next: Word, read: [Word], rules: Rules) 
   last = read.get(word.to - 1) else return false
   is_merged(word)
     and last.gap is not :barrier
-    and rules.can_elide(last.key, next.key)
+    and rules.can_elide(last.key, next.key, next.sound)
     and not rules.merges_once_elided(last.key)
 }
 

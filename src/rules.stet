@@ -1,7 +1,7 @@
 // The rules of one language, and what they say about two neighboring words.
 import unicode
 import ./pattern { Pattern }
-import ./spelling
+import ./spelling { Sound }
 
 // Before a vowel, `word` is replaced. If its replacement ends in an apostrophe, as "l'" does, it's
 // joined to the next word. Otherwise, as with "cet" for "ce", the space stays.
@@ -61,17 +61,23 @@ internal spec fn Rules.has_elision(self, key: Str) -> Bool {
 // The next few functions say what the lists mean. They share no code with the lookups that are
 // proved against them, so that a slip can't change both.
 
-internal spec fn Rules.can_elide(self, key: Str, next_key: Str) -> Bool {
+internal spec fn Rules.can_elide(self, key: Str, next_key: Str, next_sound: Sound?) -> Bool {
   opaque
-  any rule in @elisions { @fits(rule, key, next_key) }
+  any rule in @elisions { @fits(rule, key, next_key, next_sound) }
 }
 
-internal spec fn Rules.elides_to(self, key: Str, next_key: Str, form: Form) -> Bool {
+internal spec fn Rules.elides_to(
+  self,
+  key: Str,
+  next_key: Str,
+  next_sound: Sound?,
+  form: Form,
+) -> Bool {
   opaque
   any i, rule in @elisions {
     rule.becomes == form
-      and @fits(rule, key, next_key)
-      and every earlier in 0..i { not @fits(@elisions[earlier], key, next_key) }
+      and @fits(rule, key, next_key, next_sound)
+      and every earlier in 0..i { not @fits(@elisions[earlier], key, next_key, next_sound) }
   }
 }
 
@@ -104,11 +110,14 @@ spec fn MergeRule.joins(self, first_key: Str, second_key: Str) -> Bool {
   @first_key == first_key and @second_key == second_key
 }
 
-spec fn Rules.fits(self, rule: ElisionRule, key: Str, next_key: Str) -> Bool {
+spec fn Rules.fits(self, rule: ElisionRule, key: Str, next_key: Str, next_sound: Sound?) -> Bool {
   rule.key == key
+    and next_sound != :consonant
     and not @is_blocked(next_key)
     and if rule.only_before.is_empty() {
-      @has_vowel_first(next_key) or any entry in @allows_elision { entry.covers(next_key) }
+      next_sound == :vowel
+        or @has_vowel_first(next_key)
+        or any entry in @allows_elision { entry.covers(next_key) }
     } else {
       any entry in rule.only_before { entry.covers_whole(next_key) }
     }
@@ -239,15 +248,19 @@ fn parse_patterns(texts: [Text]) -> List<Pattern> {
 }
 
 // What a word becomes before the next one, or none if it doesn't elide there.
-internal fn Rules.elided(self, key: Str, next_key: Str) -> Form? {
-  claim (result is not none) == @can_elide(key, next_key)
-  claim if result is some(form) { @elides_to(key, next_key, form) }
+internal fn Rules.elided(self, key: Str, next_key: Str, next_sound: Sound? = none) -> Form? {
+  claim (result is not none) == @can_elide(key, next_key, next_sound)
+  claim if result is some(form) { @elides_to(key, next_key, next_sound, form) }
   claim if result is some(form) { @has_elision(key) and not @has_elision(form.key) }
 
-  // Nothing elides before a word that's listed in full as blocking, whatever else is listed.
+  // Nothing elides before a word that's listed in full as blocking, whatever else is listed and
+  // however it sounds.
   claim if @lists_as_blocking(next_key) { result is none }
+  claim if next_sound == :consonant { result is none }
 
-  rule = try @elisions.first_where(rule => rule.key == key and @applies_before(rule, next_key))
+  rule = try @elisions.first_where(
+    rule => rule.key == key and @applies_before(rule, next_key, next_sound)
+  )
   rule.becomes
 }
 
@@ -267,15 +280,18 @@ internal fn Rules.merged(self, first_key: Str, second_key: Str) -> Form? {
   rule.becomes
 }
 
-fn Rules.applies_before(self, rule: ElisionRule, next_key: Str) -> Bool {
-  claim result == @fits(rule, rule.key, next_key)
+// A vowel sound stands in for a vowel in the spelling, so the exceptions still block elision.
+fn Rules.applies_before(self, rule: ElisionRule, next_key: Str, next_sound: Sound?) -> Bool {
+  claim result == @fits(rule, rule.key, next_key, next_sound)
 
-  if @blocks(next_key) { return false }
+  if next_sound == :consonant or @blocks(next_key) { return false }
   if not rule.only_before.is_empty() {
     return rule.only_before.any(word => word.matches_whole(next_key))
   }
 
-  @starts_with_vowel(next_key) or @allows_elision.any(word => word.matches(next_key))
+  next_sound == :vowel
+    or @starts_with_vowel(next_key)
+    or @allows_elision.any(word => word.matches(next_key))
 }
 
 // A tie blocks, since leaving a word alone is the smaller mistake.

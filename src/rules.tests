@@ -1,4 +1,4 @@
-fn elided(word: Str, next: Str) -> Text {
+fn elided(word: Str, next: Str, sound: Sound? = none) -> Text {
   rules = Rules.new(
     vowels: "aeiouhœ",
     elisions: [
@@ -11,7 +11,7 @@ fn elided(word: Str, next: Str) -> Text {
     allows_elision: ["Yves", "héroï*", "hyène", "onze*"],
   )
 
-  rules.elided(spelling.key_of(word), spelling.key_of(next))?.text else word
+  rules.elided(spelling.key_of(word), spelling.key_of(next), sound)?.text else word
 }
 
 test elided {
@@ -32,6 +32,23 @@ test elided {
   "si", "Yves"          => "si"
   "ce", "est"           => "c'"
   "ce", "ami"           => "cet"
+}
+
+test "a vowel sound counts as a vowel, but a rule for certain words still needs one of them" {
+  next = each("Ypres", "1", "Paris", "Anne")
+  expect elided("de", next, :vowel) == "d'" and elided("ce", next, :vowel) == "cet"
+  expect elided("si", next, :vowel) == "si"
+  expect elided("si", "il", :vowel) == "s'" and elided("ce", "est", :vowel) == "c'"
+}
+
+test "nothing elides before a consonant sound, whatever the rules list" {
+  word = each("de", "si", "ce")
+  expect elided(word, each("Anne", "Harry", "Yves", "il", "est"), :consonant) == word
+}
+
+test "a listed word blocks elision even if it has a vowel sound" {
+  expect elided("de", each("hibou", "Haute-Savoie", "héros", "onze"), :vowel) == "de"
+  expect elided("de", "héroïne", :vowel) == "d'"
 }
 
 test "an exception is a whole word, or the first part of a compound" {

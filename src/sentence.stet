@@ -1,6 +1,6 @@
 // Joins a sentence's pieces, and splits what a reader would see into words.
 import ./markup { Glyph, Reading, Tag }
-import ./spelling
+import ./spelling { Sound }
 
 // One part of a sentence. Its text is markup, so escape a value that may hold a < or an &.
 pub type Piece =
@@ -56,6 +56,8 @@ pub data Word {
   text: Text,
   key: Text,
   role: Role,
+  // Only the first word of a value can have one.
+  sound: Sound? = none,
   gap: Gap,
   // Whether pieces meet between its start and that of the word before it, and the word after it.
   starts_piece: Bool,

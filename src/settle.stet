@@ -192,7 +192,7 @@ spec fn should_elide(word: Word, next: Word, rules: Rules) -> Bool {
   (word.starts_piece or word.ends_piece)
     and word.gap is :spaces | :quote
     and (word.role is :pronoun or is_ordinary(word))
-    and rules.can_elide(word.key, next.key)
+    and rules.can_elide(word.key, next.key, next.sound)
 }
 
 spec fn should_merge(word: Word, next: Word, rules: Rules) -> Bool {
@@ -233,11 +233,11 @@ pub spec fn respects_marks(word: Word, read: [Word]) -> Bool {
 
 fn elision(word: Word, next: Word, rules: Rules) -> Form? {
   claim (result is not none) == should_elide(word, next, rules)
-  claim if result is some(form) { rules.elides_to(word.key, next.key, form) }
+  claim if result is some(form) { rules.elides_to(word.key, next.key, next.sound, form) }
   claim if rules.lists_as_blocking(next.key) { result is none }
 
   if not is_at_edge(word) or is_kept(word) or word.gap is :barrier { return none }
-  rules.elided(word.key, next.key)
+  rules.elided(word.key, next.key, next.sound)
 }
 
 // It's `next` that has to be at an edge, so that "{name} de le voir" stays as its author wrote it.

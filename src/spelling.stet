@@ -5,6 +5,9 @@ import unicode
 // "Me".
 pub const script_mark: Ascii = '^'
 
+// How a word starts when it's spoken, which its spelling doesn't always show.
+pub type Sound = vowel | consonant
+
 pub fn is_apostrophe(char: Char) -> Bool { char is '\'' | '’' | 'ʼ' }
 
 pub fn ends_in_apostrophe(word: Str) -> Bool {

@@ -8,7 +8,8 @@ pub proof fn elision_is_justified(
   read: [Word],
   rules: Rules,
 ) {
-  require is_justified(word, next_key, read, rules), rules.elides_to(word.key, next_key, form)
+  require is_justified(word, next_key, read, rules)
+  require rules.elides_to(word.key, next_key, sound_at(word.to, read), form)
   claim can_make(form.key, word.from, word.to, next_key, read, rules)
 }
 
@@ -23,7 +24,8 @@ pub proof fn merge_is_justified(
   require first.to == second.from, keeps_its_place(first, read), first.gap is :spaces
   require is_justified(first, second.key, read, rules), is_justified(second, next_key, read, rules)
   require rules.merges_to(first.key, second.key, form)
-  require not (next_key is some(next) and rules.can_elide(second.key, next))
+  require not (next_key is some(next)
+    and rules.can_elide(second.key, next, sound_at(second.to, read)))
   claim can_make(form.key, first.from, second.to, next_key, read, rules)
 }
 
@@ -105,14 +107,14 @@ proof fn last_word_elides_first(
 ) {
   require can_make(key, from, to, next, read, rules)
   decreases to - from
-  claim if to > from + 1 and rules.can_elide(read[to - 1].key, next) {
+  claim if to > from + 1 and rules.can_elide(read[to - 1].key, next, sound_at(to, read)) {
     rules.merges_once_elided(read[to - 1].key)
   }
 
   prove every cut in from + 1..to - 1 {
     every rule in rules.merges {
       if can_make(rule.second_key, cut, to, next, read, rules)
-          and rules.can_elide(read[to - 1].key, next) {
+          and rules.can_elide(read[to - 1].key, next, sound_at(to, read)) {
         rules.merges_once_elided(read[to - 1].key)
       }
     }
