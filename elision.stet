@@ -12,9 +12,13 @@ import ./src/rewrite as writing { edits_of, rewrite, woven }
 import ./src/rules as language
 import ./src/sentence
 import ./src/settle { settle }
+import ./src/sounds { without_sounds }
+import ./src/spelling
 import ./src/template as templates
 
 pub type Piece = sentence.Piece
+pub type Sound = spelling.Sound
+pub type SoundedPiece = sounds.SoundedPiece
 pub type Rules = language.Rules
 pub type Elision = language.Elision
 pub type Merge = language.Merge
@@ -80,4 +84,18 @@ pub fn resolve_pieces(pieces: [Piece], rules: Rules) -> List<Piece> {
   settled = settle(given.words, rules)
   proof writing.no_edits_give_the_source(given)
   rewrite(pieces, given, settled)
+}
+
+// Like `resolve`, but a piece may say how its first word sounds.
+pub fn resolve_sounded(pieces: [SoundedPiece], rules: Rules) -> Text {
+  resolve_sounded_pieces(pieces, rules).map(each => each.piece.text()).join("")
+}
+
+// Like `resolve_pieces`. Each piece also keeps its sound, unless its first word has gone into an
+// earlier piece.
+pub fn resolve_sounded_pieces(pieces: [SoundedPiece], rules: Rules) -> List<SoundedPiece> {
+  plain = without_sounds(pieces)
+  given = sounds.with_sounds(sentence.read(plain), pieces)
+  settled = settle(given.words, rules)
+  sounds.restored(rewrite(plain, given, settled), pieces, given, settled)
 }

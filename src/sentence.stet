@@ -192,7 +192,7 @@ pub fn Sentence.meet_between(self, first: Size, second: Size) -> Bool {
 }
 
 // The index of the piece that a glyph starts in.
-fn Sentence.piece_of(self, glyph: Size) -> Size { @piece_at(@glyphs[glyph].start) }
+pub fn Sentence.piece_of(self, glyph: Size) -> Size { @piece_at(@glyphs[glyph].start) }
 
 fn Sentence.piece_at(self, byte: Size) -> Size {
   claim result <= @piece_ends.size

@@ -1,0 +1,98 @@
+// Says how values sound, as a user would.
+import elision { Piece, Sound, SoundedPiece }
+import ../demo/french
+
+// Resolves the pieces, and expects that neither kind of second pass changes the result.
+fn resolved(pieces: [SoundedPiece]) -> Text {
+  rules = french.rules()
+  once = elision.resolve_sounded_pieces(pieces, rules)
+  expect elision.resolve_sounded_pieces(once, rules) == once
+
+  text = elision.resolve_sounded(pieces, rules)
+  expect elision.resolve([:fixed(text)], rules) == text
+  text
+}
+
+// In these sentences, [ and ] go around an inserted piece, which has the sound.
+fn pieces_of(text: Str, sound: Sound?) -> List<SoundedPiece> {
+  parts = text.split_in(ascii_set("[]"))
+  List.filled_by(parts.size, at => if at % 2 == 0 {
+    SoundedPiece { piece: :fixed(parts[at]) }
+  } else {
+    SoundedPiece { piece: :inserted(parts[at]), sound }
+  })
+}
+
+fn said(text: Str, sound: Sound?) -> Text { resolved(pieces_of(text, sound)) }
+
+test "a sound decides in place of the spelling" {
+  expect said("Avis de [Harry]", none) == "Avis d'Harry"
+  expect said("Avis de [Harry]", :consonant) == "Avis de Harry"
+  expect said("Avis de [Ypres]", none) == "Avis de Ypres"
+  expect said("Avis de [Ypres]", :vowel) == "Avis d'Ypres"
+}
+
+test "a sound goes with any kind of piece" {
+  de = SoundedPiece { piece: :fixed("de ") }
+  piece: Piece = each(:pronoun("<b>y</b>"), :protected("<b>y</b>"), :fixed("<b>y</b>"))
+  expect resolved([de, SoundedPiece { piece, sound: :consonant }]) == "de <b>y</b>"
+  expect resolved([de, SoundedPiece { piece, sound: :vowel }]) == "d'<b>y</b>"
+}
+
+test "a sound is found past spaces, markup and opening quotation marks" {
+  start = each("<b>", "\u{2068}", "« ", "<q>", "\"", `<a title="x">`)
+  expect said("de [ {start}Ypres]", :vowel) == "d'{start}Ypres"
+  expect said("de [ {start}Harry]", :consonant) == "de  {start}Harry"
+}
+
+test "a sound holds however the word is written" {
+  expect said("de [&Eacute;mile]", :consonant) == "de &Eacute;mile"
+  expect said("de [H]arry", :consonant) == "de Harry"
+  expect said("de&nb[sp;Harry]", :consonant) == "de&nbsp;Harry"
+  expect said(`de <a title="[x">Harry]</a>`, :consonant) == `de <a title="x">Harry</a>`
+  expect said("de [@yvon]", :vowel) == "d'@yvon"
+}
+
+test "whatever parts two words still parts them" {
+  value = each("(Ypres)", "- Ypres", "… Ypres", "'Ypres'", "<br>Ypres", "\n\nYpres", "» Ypres")
+  expect said("de [{value}]", :vowel) == "de {value}"
+}
+
+test "a value with no word has no sound" {
+  value = each("", " ", "<b></b>", "<!-- x -->")
+  expect said("de [{value}]Anne", :consonant) == said("de [{value}]Anne", none)
+  expect said("de [{value}]Paris", :vowel) == said("de [{value}]Paris", none)
+  expect said("de [-]5 à le [?] et de [&amp;]", :vowel) == "de -5 au ? et de &amp;"
+}
+
+test "a value that starts by continuing a word has no sound" {
+  expect said("[de] A[nne]", :consonant) == "d'Anne"
+  expect said("[de] &Eac[ute;mile]", :consonant) == "d'&Eacute;mile"
+  expect said("[de] P[aris]", :vowel) == "de Paris"
+  expect said("d[e Harry]", :consonant) == "d'Harry"
+  expect said("d[e Ypres]", :vowel) == "de Ypres"
+}
+
+test "a listed word blocks elision even if it has a vowel sound" {
+  expect said("de [Hollande] à le [hibou]", :vowel) == "de Hollande au hibou"
+}
+
+test "a merged word has the sound of its first word" {
+  expect said("jusque [à] le port", none) == "jusqu'au port"
+  expect said("jusque [à] le port", :consonant) == "jusque au port"
+  expect said("beaucoup de [des amis]", :consonant) == "beaucoup d'amis"
+}
+
+fn sounds_after(text: Str, sound: Sound) -> List<Sound?> {
+  elision.resolve_sounded_pieces(pieces_of(text, sound), french.rules()).map(each => each.sound)
+}
+
+test "a resolved piece keeps its sound, unless its first word has gone" {
+  text = each("de [Harry]", "de [le étang]", "[à le] port", "de [] Anne", "ex-[hippie]")
+  expect sounds_after(text, :consonant) == [none, :consonant, none]
+  expect sounds_after("de [Le Havre]", :consonant) == [none, none, none]
+}
+
+test "a second pass doesn't give a sound to the value's next word" {
+  expect said("de d[es Ypres]", :vowel) == "de Ypres"
+}
