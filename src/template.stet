@@ -4,6 +4,8 @@ import ./context { Context }
 import ./escaping
 import ./placement
 import ./sentence { Piece }
+import ./sounds { SoundedPiece }
+import ./spelling { Sound }
 import ./trusted
 
 // Pieces are HTML, so a plain-text template is kept as the HTML that shows its characters.
@@ -17,8 +19,14 @@ type Slot { name: Text, context: Context }
 // How a value's words are treated. These match inserted, pronoun and protected pieces.
 pub type Mark = ordinary | pronoun | protected
 
-// Its text is shown just as it is, unless it's trusted markup, which goes in unescaped.
-pub data Value { text: Text, mark: Mark = :ordinary, is_trusted_markup: Bool = false }
+// Its text is shown just as it is, unless it's trusted markup, which goes in unescaped. With no
+// sound, the spelling of its first word decides whether anything elides before it.
+pub data Value {
+  text: Text,
+  mark: Mark = :ordinary,
+  is_trusted_markup: Bool = false,
+  sound: Sound? = none,
+}
 
 // It's about the first placeholder that couldn't be filled.
 pub data FillError { name: Text, reason: Reason }
@@ -116,12 +124,19 @@ pub spec fn is_first_unfilled(name: Str, template: Template, values: Map<Text, V
   }
 }
 
-// The template's own pieces are as they were read, and each placeholder has become one piece.
-spec fn are_pieces_of(pieces: [Piece], template: Template, values: Map<Text, Value>) -> Bool {
+// The template's own pieces are as they were read, with no sound, and each placeholder has become
+// one piece with its value's sound.
+spec fn are_pieces_of(
+  pieces: [SoundedPiece],
+  template: Template,
+  values: Map<Text, Value>,
+) -> Bool {
   pieces.size == template.segments.size and every i, segment in template.segments {
     match segment {
-      :own(piece) => pieces[i] == piece
-      :slot(slot) => values.get(slot.name) is some(value) and is_written(value, slot, pieces[i])
+      :own(piece) => pieces[i].piece == piece and pieces[i].sound is none
+      :slot(slot) => values.get(slot.name) is some(value)
+        and is_written(value, slot, pieces[i].piece)
+        and pieces[i].sound == value.sound
     }
   }
 }
@@ -144,27 +159,31 @@ spec fn is_written(value: Value, slot: Slot, piece: Piece) -> Bool {
     }
 }
 
-pub fn pieces_of(template: Template, values: Map<Text, Value>) -> List<Piece> fails FillError {
+pub fn pieces_of(template: Template, values: Map<Text, Value>) -> List<SoundedPiece>
+    fails FillError {
   claim succeeds == every segment in template.segments { can_fill(segment, template, values) }
   claim if fails FillError(error) { is_first_unfilled(error.name, template, values) }
   claim if succeeds { are_pieces_of(result, template, values) }
 
   template.segments.map(segment => match segment {
-    :own(piece) => piece
+    :own(piece) => SoundedPiece { piece }
     :slot(slot) => slot.piece_for(values, template.is_plain_text)
   })
 }
 
-fn Slot.piece_for(self, values: Map<Text, Value>, is_plain_text: Bool) -> Piece fails FillError {
+fn Slot.piece_for(self, values: Map<Text, Value>, is_plain_text: Bool) -> SoundedPiece
+    fails FillError {
   value = values.get(@name) else fail FillError { name: @name, reason: :missing }
   if @refusal(value, is_plain_text) is some(reason) { fail FillError { name: @name, reason } }
 
   text = @html_for(value)
-  match value.mark {
+  piece: Piece = match value.mark {
     :ordinary => :inserted(text)
     :pronoun => :pronoun(text)
     :protected => :protected(text)
   }
+
+  SoundedPiece { piece, sound: value.sound }
 }
 
 fn Slot.refusal(self, value: Value, is_plain_text: Bool) -> Reason? {

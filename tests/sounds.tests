@@ -1,5 +1,5 @@
 // Says how values sound, as a user would.
-import elision { Piece, Sound, SoundedPiece }
+import elision { Mark, Piece, Sound, SoundedPiece, Template, Value }
 import ../demo/french
 
 // Resolves the pieces, and expects that neither kind of second pass changes the result.
@@ -95,4 +95,82 @@ test "a resolved piece keeps its sound, unless its first word has gone" {
 
 test "a second pass doesn't give a sound to the value's next word" {
   expect said("de d[es Ypres]", :vowel) == "de Ypres"
+}
+
+fn filled(template: Str, values: [(Text, Value)]) -> Text {
+  elision.fill(Template.html(template), Map.of_pairs(values), french.rules())
+}
+
+// Fills a template's {x} with an ordinary, plain value.
+fn with_x(template: Str, text: Str, sound: Sound?) -> Text {
+  filled(template, [("x", Value { text, sound })])
+}
+
+fn notice(text: Str, sound: Sound?) -> Text {
+  template = each(Template.html(`Avis de {x}`), Template.plain_text(`Avis de {x}`))
+  elision.fill(template, Map.of_pairs([("x", Value { text, sound })]), french.rules())
+}
+
+test "a value has its sound in either kind of template" {
+  (text, sound, expected): (Text, Sound?, Text) = each(
+    ("Harry", none, "Avis d'Harry"),
+    ("Harry", :consonant, "Avis de Harry"),
+    ("Ypres", none, "Avis de Ypres"),
+    ("Ypres", :vowel, "Avis d'Ypres"),
+  )
+
+  expect notice(text, sound) == expected
+}
+
+test "a sound goes with any value, and reaches across markup" {
+  expect with_x(`plus de <b>{x}</b>`, "1 an", :vowel) == "plus d'<b>1 an</b>"
+
+  mark = each(Mark.all)
+  title = Value { text: "One Piece", mark, sound: :consonant }
+  expect filled(`Fin de « {x} »`, [("x", title)]) == "Fin de « One Piece »"
+
+  place = Value { text: "<i>Ypres</i>", mark, is_trusted_markup: true, sound: :vowel }
+  expect filled(`près de {x}`, [("x", place)]) == "près d'<i>Ypres</i>"
+}
+
+test "a value has its sound wherever it's used" {
+  template = `Ce {x}, le prix de le {x}`
+  expect with_x(template, "hall", :consonant) == "Ce hall, le prix du hall"
+  expect with_x(template, "ytterbium", :vowel) == "Cet ytterbium, le prix de l'ytterbium"
+}
+
+test "a sound says nothing of the same word elsewhere" {
+  (a, b) = (Value { text: "Hugo", sound: :consonant }, Value { text: "Hugo" })
+  expect filled(`Photo de {a} et de {b}`, [("a", a), ("b", b)]) == "Photo de Hugo et d'Hugo"
+}
+
+test "a sound says nothing of the value's later words" {
+  expect with_x(`près de {x}`, "Le Havre", :consonant) == "près du Havre"
+  expect with_x(`près de {x}`, "le étang", :consonant) == "près de l'étang"
+}
+
+test "a sound doesn't widen a rule for certain words, or join words that are parted" {
+  expect with_x(`que {x}`, "Yvon", :vowel) == "qu'Yvon"
+  expect with_x(`si {x}`, "Yvon", :vowel) == "si Yvon"
+  expect with_x(`de<br>{x}`, "Yvon", :vowel) == "de<br>Yvon"
+  expect with_x(`si {x}`, "Il Divo", :consonant) == "si Il Divo"
+}
+
+test "a sound does nothing if its value is empty, continues a word or is inside a tag" {
+  expect with_x(`de {x}Anne`, "", :consonant) == "d'Anne"
+
+  hippie = Value { text: "hippie", sound: :consonant }
+  expect filled(`{a} ex-{x}`, [("a", Value { text: "le" }), ("x", hippie)]) == "l'ex-hippie"
+
+  values: List<(Text, Value)> = [
+    ("n", Value { text: "Plan" }),
+    ("lieu", Value { text: "Paris" }),
+    ("x", Value { text: "1", sound: :vowel }),
+  ]
+  expect filled(`{n} de <a title="{x}">{lieu}</a>`, values) == `Plan de <a title="1">Paris</a>`
+}
+
+test "a template's marked words don't take the sound of a value beside them" {
+  expect with_x(`de {x}{protected:Antigone}`, "", :consonant) == "d'Antigone"
+  expect with_x(`de {pronoun:le} {x}`, "héler", :consonant) == "de le héler"
 }
