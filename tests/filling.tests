@@ -1,10 +1,10 @@
 // Checks the rules that must always hold of templates, on jumbles of words, placeholders and broken
 // markup. What a browser would find is worked out from the filled text alone.
-import elision { Mark, Piece, Rules, Template, Value }
+import elision { Mark, Piece, Rules, SoundedPiece, Template, Value }
 import html
 import random
 import ../demo/french
-import ./hostile { pick }
+import ./hostile { any_sound, pick }
 
 const words: List<Text> = [
   "de ",
@@ -223,6 +223,27 @@ test "a filled template gives what its pieces would, cut and escaped by hand" (s
   rules = french.rules()
   with_accepted(seed, (pieces, template, values) => {
     expect elision.fill(template, values, rules) == elision.resolve(by_hand(pieces, values), rules)
+  })
+}
+
+test "the same holds when the values have sounds" (seed: u32) {
+  rules = french.rules()
+  var rng = random.new(seed)
+  with_accepted(seed, (pieces, template, silent) => {
+    var values = copy silent
+    for _, edit value in values { value.sound = any_sound(edit rng) }
+
+    cut = by_hand(pieces, values)
+    sounded = List.filled_by(cut.size, at => SoundedPiece {
+      piece: cut[at],
+      sound: if pieces[at] is :inserted(name) and values.get(name) is some(value) {
+        value.sound
+      } else {
+        none
+      },
+    })
+
+    expect elision.fill(template, values, rules) == elision.resolve_sounded(sounded, rules)
   })
 }
 

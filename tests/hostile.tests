@@ -1,6 +1,6 @@
 // Checks the rules that must always hold on jumbles of words and broken markup, cut into pieces
 // anywhere, and under rules that no real language has.
-import elision { Elision, Merge, Piece, Rules }
+import elision { Elision, Merge, Piece, Rules, Sound, SoundedPiece }
 import html
 import random
 import unicode
@@ -198,8 +198,16 @@ fn without_spaces(pieces: [Piece]) -> List<List<u8>> {
 // Returns whether the sentence changed.
 fn expect_rules_hold(pieces: [Piece], rules: Rules, language: Language) -> Bool {
   once = elision.resolve_pieces(pieces, rules)
-  text = joined(once)
   expect elision.resolve_pieces(once, rules) == once
+
+  silent = pieces.map(piece => SoundedPiece { piece })
+  expect elision.resolve_sounded_pieces(silent, rules) == once.map(piece => SoundedPiece { piece })
+  expect_no_harm(pieces, once, rules, language)
+  once != pieces
+}
+
+fn expect_no_harm(pieces: [Piece], once: [Piece], rules: Rules, language: Language) {
+  text = joined(once)
   expect elision.resolve([:fixed(text)], rules) == text
   expect markup_in(text) == markup_in(joined(pieces))
   expect changes.is_allowed(pieces, once, language)
@@ -210,8 +218,6 @@ fn expect_rules_hold(pieces: [Piece], rules: Rules, language: Language) -> Bool 
       expect once[index] is :protected(_) and after[index] == before[index]
     }
   }
-
-  once != pieces
 }
 
 test "only small words change, marks are respected, and a second pass changes nothing" (seed: u32) {
@@ -229,6 +235,34 @@ test "only small words change, marks are respected, and a second pass changes no
 
 test "the same holds for any pieces at all" (pieces: List<Piece>) {
   _ = expect_rules_hold(pieces, french.rules(), french_language)
+}
+
+pub fn any_sound(edit rng: random.Rng) -> Sound? {
+  sounds: List<Sound?> = [none, :vowel, :consonant]
+  sounds[rng.below(3)]
+}
+
+pub fn with_any_sounds(edit rng: random.Rng, pieces: [Piece]) -> List<SoundedPiece> {
+  pieces.map(piece => SoundedPiece { piece, sound: any_sound(edit rng) })
+}
+
+test "the same holds when pieces have sounds" (seed: u32) {
+  var rng = random.new(seed), changed = 0
+  tangled = tangled_language(edit rng)
+  tangled_rules = Rules.new("aeh", tangled.elisions, tangled.merges, ["hibou"])
+  for (rules, language) in [(french.rules(), french_language), (tangled_rules, tangled)] {
+    for _ in 0..200 {
+      pieces = jumble(edit rng, any_clutter)
+      once = elision.resolve_sounded_pieces(with_any_sounds(edit rng, pieces), rules)
+      expect elision.resolve_sounded_pieces(once, rules) == once
+
+      resolved = once.map(each => each.piece)
+      expect_no_harm(pieces, resolved, rules, language)
+      if resolved != elision.resolve_pieces(pieces, rules) { changed += 1 }
+    }
+  }
+
+  expect changed > 0
 }
 
 test "a new spelling can't complete a tag or a character reference" {

@@ -1,12 +1,12 @@
 // Compares the package with a plain version of its rules, on sentences of a few French words.
-import elision { Piece }
+import elision { Piece, Sound, SoundedPiece }
 import random
 import ../demo/french
 
 type Kind = fixed | inserted | pronoun | protected
 
 // `mark` is what a reader sees after the word apart from spaces: nothing, a « or a | for a break.
-data Token { word: Text, kind: Kind, piece: Int, mark: Text = "" }
+data Token { word: Text, kind: Kind, piece: Int, mark: Text = "", sound: Sound? = none }
 
 const vocabulary: List<Text> = ["de", "à", "le", "les", "des", "que", "ami", "hibou", "chat"]
 
@@ -31,9 +31,17 @@ table contraction(pair: Str) -> Str? {
   else     => none
 }
 
+fn allows_elision(next: Token) -> Bool {
+  match next.sound {
+    some(:consonant) => false
+    some(:vowel) => next.word != "hibou"
+    none => next.word is "à" | "au" | "aux" | "ami"
+  }
+}
+
 fn elide_all(edit tokens: List<Token>) {
   for at in 0..tokens.size - 1 {
-    is_before_vowel = tokens[at + 1].word is "à" | "au" | "aux" | "ami"
+    is_before_vowel = allows_elision(tokens[at + 1])
     is_free = tokens[at].kind != :protected and tokens[at].mark != "|"
     if is_before_vowel and is_at_edge(tokens, at) and is_free {
       if short_form(tokens[at].word) is some(form) { tokens[at].word = form }
@@ -155,5 +163,35 @@ test "sentences with markup, quotation marks and breaks agree with the model" (s
 
     text = elision.resolve(parts.map(((kind, part)) => piece(kind, part)), rules)
     expect words_seen(text) == words_seen(expected_text(tokens))
+  }
+}
+
+test "sentences whose values have sounds agree with the model" (seed: u32) {
+  rules = french.rules()
+  sounds: List<Sound?> = [none, :vowel, :consonant]
+  var rng = random.new(seed)
+  for _ in 0..100 {
+    var tokens = List<Token>(), pieces = List<SoundedPiece>()
+    for at in 0..rng.below(6) {
+      kind = [Kind.fixed, :fixed, :inserted, :inserted, :pronoun, :protected][rng.below(6)]
+      sound = if kind == :fixed { none } else { sounds[rng.below(3)] }
+      var text = ""
+      for index in 0..rng.below(4) {
+        word = vocabulary[rng.below(vocabulary.size)]
+        (separator, mark) = separators[rng.below(separators.size)]
+        text.add(disguises(word)[rng.below(3)] + separator)
+        tokens.push(Token {
+          word,
+          kind,
+          piece: at,
+          mark,
+          sound: if index == 0 { sound } else { none },
+        })
+      }
+
+      pieces.push(SoundedPiece { piece: piece(kind, text), sound })
+    }
+
+    expect words_seen(elision.resolve_sounded(pieces, rules)) == words_seen(expected_text(tokens))
   }
 }

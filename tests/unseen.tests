@@ -1,8 +1,8 @@
 // The wording depends on what a reader sees, and not on how the markup was put together.
-import elision { Piece }
+import elision { Piece, SoundedPiece }
 import random
 import ../demo/french
-import ./hostile { joined, jumble, pick }
+import ./hostile { any_sound, joined, jumble, pick, with_any_sounds }
 
 // Each is one whole tag or comment.
 const tags: List<Text> = [
@@ -72,6 +72,29 @@ test "values inside tags give the same text as if they were typed into the templ
   }
 }
 
+test "the sounds of values inside tags change nothing" (seed: u32) {
+  rules = french.rules()
+  var rng = random.new(seed)
+  for _ in 0..200 {
+    var typed = List<SoundedPiece>(), pieces = List<SoundedPiece>()
+    for piece in jumble(edit rng, tags) {
+      sound = if piece is :fixed(_) { none } else { any_sound(edit rng) }
+      typed.push(SoundedPiece { piece, sound })
+      :fixed(text) = piece else {
+        pieces.push(SoundedPiece { piece, sound })
+        continue
+      }
+
+      for part in with_values_in_tags(edit rng, text) {
+        inner_sound = if part is :fixed(_) { none } else { any_sound(edit rng) }
+        pieces.push(SoundedPiece { piece: part, sound: inner_sound })
+      }
+    }
+
+    expect elision.resolve_sounded(pieces, rules) == elision.resolve_sounded(typed, rules)
+  }
+}
+
 test "a tag with a value in it doesn't change which space a merge keeps, even inside a word" {
   value = each(each_kind("x"))
   pieces = [Piece.inserted("à&nbsp;"), :fixed("l<b id="), value, :fixed(">e chat")]
@@ -125,6 +148,18 @@ test "words come out the same with <q> and </q> as with « and »" (seed: u32) {
     once = elision.resolve_pieces(with_tags(typed, opening, closing), rules)
     expect once == with_tags(elision.resolve_pieces(typed, rules), opening, closing)
     expect elision.resolve_pieces(once, rules) == once
+  }
+}
+
+test "the same holds of <q> and </q> when pieces have sounds" (seed: u32) {
+  rules = french.rules()
+  var rng = random.new(seed)
+  for _ in 0..200 {
+    typed = with_any_sounds(edit rng, jumble(edit rng, quoting))
+    tagged =
+      typed.map(each => SoundedPiece { ..each, piece: with_tags([each.piece], "<q>", "</q>")[0] })
+    expect elision.resolve_sounded(tagged, rules)
+      == elision.resolve_sounded(typed, rules).replace("«", "<q>").replace("»", "</q>")
   }
 }
 
