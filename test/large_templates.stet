@@ -37,6 +37,30 @@ fn main() {
     numbered("<#> & du Havre. "),
     is_html: false,
   )
+  check(
+    "many sounds",
+    numbered(`Avis de <b>{n#}</b>. `),
+    Value { text: "Ypres", sound: :vowel },
+    "Avis d'<b>Ypres</b>. ".repeat(count),
+  )
+  check(
+    "many sounds in one word",
+    "de {numbered(`{n#}`)}",
+    Value { text: "y", sound: :vowel },
+    "d'{"y".repeat(count)}",
+  )
+  check(
+    "many sounds with no word",
+    "de {numbered(`{n#}`)}Anne",
+    Value { text: " ", sound: :consonant },
+    "d'Anne",
+  )
+  check(
+    "a chain of merges with sounds",
+    "de {numbered(`{n#} `)}amis",
+    Value { text: "des", sound: :consonant },
+    "d'amis",
+  )
   check("many attributes", "<a{numbered(` a#="{n#}"`)}>", havre, "<a{numbered(` a#="Le Havre"`)}>")
   check(
     "many values in one attribute",
