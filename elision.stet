@@ -88,12 +88,50 @@ pub fn resolve_pieces(pieces: [Piece], rules: Rules) -> List<Piece> {
 
 // Like `resolve`, but a piece may say how its first word sounds.
 pub fn resolve_sounded(pieces: [SoundedPiece], rules: Rules) -> Text {
-  resolve_sounded_pieces(pieces, rules).map(each => each.piece.text()).join("")
+  claim result == sentence.text_of(without_sounds(resolve_sounded_pieces(pieces, rules)))
+
+  // A sentence with no sounds comes out as it does from `resolve`.
+  claim if resolve(without_sounds(pieces), rules) returns text {
+    if pieces.all(each => each.sound is none) { result == text }
+  }
+
+  resolved = resolve_sounded_pieces(pieces, rules)
+  texts = resolved.map(each => each.piece.text())
+  proof writing.pieces_join(without_sounds(resolved), texts)
+  texts.join("")
 }
 
 // Like `resolve_pieces`. Each piece also keeps its sound, unless its first word has gone into an
 // earlier piece.
 pub fn resolve_sounded_pieces(pieces: [SoundedPiece], rules: Rules) -> List<SoundedPiece> {
+  spec bare = without_sounds(pieces)
+  spec spelled = sentence.read(bare)
+  spec read = sounds.with_sounds(spelled, pieces)
+  spec words = settle(read.words, rules)
+  spec edits = edits_of(read, words)
+
+  // Sounds take nothing from what `resolve_pieces` claims of markup, titles and pronouns.
+  claim sentence.text_of(without_sounds(result)) == woven(read, edits, read.glyphs.size)
+  claim result.size == bare.size and every i, piece in bare { result[i].piece.has_mark_of(piece) }
+  claim every change in edits { outcome.may_be_edited(change.glyph, read, bare, rules) }
+  claim every word in words {
+    if outcome.is_merged(word) { outcome.is_unmarked(word, read, bare) }
+  }
+
+  // A sound belongs to its piece's first word alone, and nothing elides before a consonant sound.
+  claim sounds.have_right_sounds(read.words, pieces, spelled)
+  claim every at, each in pieces {
+    every i in 1..words.size {
+      if each.sound == :consonant and sounds.is_first_word(words[i].from, at, spelled) {
+        outcome.is_unelided(words[i - 1], read.words, rules)
+      }
+    }
+  }
+
+  claim if pieces.all(each => each.sound is none) {
+    without_sounds(result) == resolve_pieces(bare, rules)
+  }
+
   plain = without_sounds(pieces)
   given = sounds.with_sounds(sentence.read(plain), pieces)
   settled = settle(given.words, rules)

@@ -95,7 +95,7 @@ pub spec fn Sentence.is_read_from(self, pieces: [Piece]) -> Bool {
     and @words.size == @places.size
 }
 
-spec fn are_rising(ends: [Size]) -> Bool {
+pub spec fn are_rising(ends: [Size]) -> Bool {
   every i, end in ends {
     every earlier in 0..i { ends[earlier] <= end }
   }
@@ -137,6 +137,7 @@ pub spec fn Sentence.has_right_role(self, place: Place, role: Role, pieces: [Pie
 // The pieces are joined first, since a tag or a word can run through several of them.
 pub fn read(pieces: [Piece]) -> Sentence {
   claim every i, word in result.words { word.from == i and word.to == i + 1 }
+  claim are_rising(result.piece_ends) and every word in result.words { word.sound is none }
   claim result.is_read_from(pieces)
   claim every i, word in result.words { result.has_right_role(result.places[i], word.role, pieces) }
 

@@ -38,6 +38,15 @@ pub fn settle(words: [Word], rules: Rules) -> List<Word> {
     }
   }
 
+  // Nothing elides before a word that has a consonant sound, or before what that word becomes.
+  claim if is_as_read(words) {
+    every i in 1..result.size {
+      if outcome.sound_at(result[i].from, words) == :consonant {
+        outcome.is_unelided(result[i - 1], words, rules)
+      }
+    }
+  }
+
   claim if is_as_read(words) {
     every word in result { outcome.is_unchanged_or_named(word, words, rules) }
   }
@@ -234,7 +243,7 @@ pub spec fn respects_marks(word: Word, read: [Word]) -> Bool {
 fn elision(word: Word, next: Word, rules: Rules) -> Form? {
   claim (result is not none) == should_elide(word, next, rules)
   claim if result is some(form) { rules.elides_to(word.key, next.key, next.sound, form) }
-  claim if rules.lists_as_blocking(next.key) { result is none }
+  claim if rules.lists_as_blocking(next.key) or next.sound == :consonant { result is none }
 
   if not is_at_edge(word) or is_kept(word) or word.gap is :barrier { return none }
   rules.elided(word.key, next.key, next.sound)

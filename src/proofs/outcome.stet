@@ -53,6 +53,7 @@ pub proof fn merge_ignores_next(
 
 pub proof fn justified_words_do_no_harm(words: [Word], read: [Word], rules: Rules) {
   require every word in words { keeps_its_place(word, read) }
+  require every i in 1..words.size { words[i - 1].to == words[i].from }
   require every i, word in words {
     is_justified(word, key_after(word, words.get(i + 1)), read, rules)
   }
@@ -71,10 +72,12 @@ pub proof fn justified_words_do_no_harm(words: [Word], read: [Word], rules: Rule
   }
 
   claim every i in 1..words.size {
-    if rules.lists_as_blocking(words[i].key) { is_unelided(words[i - 1], read, rules) }
+    if rules.lists_as_blocking(words[i].key) or words[i].sound == :consonant {
+      is_unelided(words[i - 1], read, rules)
+    }
   } by {
     if words[i - 1].gap is not :barrier {
-      listed_word_blocks(
+      next_word_blocks(
         words[i - 1].key,
         words[i - 1].from,
         words[i - 1].to,
@@ -123,8 +126,9 @@ proof fn last_word_elides_first(
   }
 }
 
-proof fn listed_word_blocks(key: Text, from: Int, to: Int, next: Text, read: [Word], rules: Rules) {
-  require can_make(key, from, to, next, read, rules), rules.lists_as_blocking(next)
+proof fn next_word_blocks(key: Text, from: Int, to: Int, next: Text, read: [Word], rules: Rules) {
+  require can_make(key, from, to, next, read, rules)
+  require rules.lists_as_blocking(next) or sound_at(to, read) == :consonant
   decreases to - from
   claim can_make(key, from, to, none, read, rules)
 
@@ -135,7 +139,7 @@ proof fn listed_word_blocks(key: Text, from: Int, to: Int, next: Text, read: [Wo
       }
     }
   } by {
-    listed_word_blocks(rule.second_key, cut, to, next, read, rules)
+    next_word_blocks(rule.second_key, cut, to, next, read, rules)
   }
 }
 
