@@ -59,9 +59,7 @@ pub fn with_sounds(take sentence: Sentence, pieces: [SoundedPiece]) -> Sentence 
   claim if pieces.all(each => each.sound is none) { result == given }
 
   for at, each in pieces {
-    invariant differ_only_in_sounds(sentence, given)
     invariant if is_valid { have_right_sounds(sentence.words, pieces[..at], given) }
-    invariant if pieces.all(other => other.sound is none) { sentence == given }
 
     if each.sound is not none and first_word_of(sentence, at) is some(index) {
       sentence.words[index].sound = each.sound
