@@ -56,5 +56,4 @@
 - A sound belongs to the word that has the value's first letter or digit. So a value such as "-" or "…" has no word, and "(Ypres)" with a vowel sound still gives "de (Ypres)".
 - If a value starts by continuing a word, its sound does nothing, even if more words follow in it.
 - A word keeps its sound when it elides, and a merged word has its first word's sound. So a consonant sound on the "à" of `jusque {à} le port` gives "jusque au port", and one on `beaucoup de {des amis}` still gives "beaucoup d'amis".
-- A resolved piece loses its sound if its first word has gone into an earlier piece, since a second pass would give the sound to the next word.
 - A fixed piece isn't a value, but if it's given a sound, that works as a value's does.

@@ -43,6 +43,7 @@ Small words are only fixed beside a value or marked words, as they are where [pi
 | `Value { text, mark: :pronoun }` | Its words may elide, but never merge |
 | `Value { text, mark: :protected }` | A title or a person's name, whose words never change |
 | `Value { text, is_trusted_markup: true }` | HTML that goes in unescaped, with any mark. Never use it for what your users wrote |
+| `Value { text, sound: :consonant }` | Any of those, with the [sound](#sounds) that it starts with: `:vowel` or `:consonant` |
 
 Unused values are ignored. If a value is missing or isn't allowed, `fill` fails with a `FillError`, which has the `name` of the first such placeholder and a `reason`.
 
@@ -75,6 +76,26 @@ If you cut and escape a sentence yourself, as in `[:fixed("près de "), :inserte
 - Words meet across inline tags, unknown tags, comments and numbered tags such as `<0>`. They don't meet across `<br>`, a block, an image, a blank line or punctuation. Elision also reaches past an opening quotation mark, as in "d'« Antigone »", though nothing merges across one.
 - `<q>` and `</q>` count as « and », in either case and with any attributes. So `de <q>{Le Monde}</q>` stays as written, while `de <cite>{Le Monde}</cite>` merges.
 
+## Sounds
+Spelling doesn't always show how a value starts. With a sound, `Avis de {x}` gives "Avis de Harry" and "Avis d'Ypres".
+
+| Sound | What it says of the value's first word |
+|-|-|
+| `:vowel` | It starts with a vowel, however it's spelled. A rule with `only_before` still needs one of its words, and **`blocks_elision` still blocks it** |
+| `:consonant` | Nothing elides before it. The words before it merge as they would before any consonant |
+| `none`, the default | Its spelling and your rules decide |
+
+A sound says nothing of the value's later words, or of the same word elsewhere. It does nothing if the value has no word, is inside a tag, or continues a word that began before it. Whatever parts two words still parts them, and a template's marked words take no sound.
+
+With pieces, put each in a `SoundedPiece`, and call `resolve_sounded` or `resolve_sounded_pieces`:
+
+    elision.resolve_sounded([
+      SoundedPiece { piece: :fixed("Avis de ") },
+      SoundedPiece { piece: :inserted("Harry"), sound: :consonant },
+    ], french)
+
+`resolve_sounded_pieces` returns the pieces with their sounds, so a second pass changes nothing. A piece whose text has changed loses its sound if it has no word that the sound belongs to, as when "Le Havre" has become "Havre".
+
 ## Rules
 Each argument of `Rules.new` is optional. It fails with a `RuleError` if a rule isn't made of single words or can't work, as when a word would elide twice. Words match in any case, and the new spelling takes the old one's capitals.
 
@@ -96,21 +117,23 @@ These hold for any rules, templates, values and pieces, whenever the call return
 Of a template that was accepted (elision.stet, src/template.stet and src/escaping.stet):
 - It fills whenever each of its names has a plain value, and never when one has no value. A failure names the first placeholder that can't be filled.
 - Its list of names has just those of the placeholders that were read, each once.
-- Each placeholder becomes one piece with its value's mark, among the template's own pieces. A plain value's piece has no `<` or `>`, and no quotes if it was found to be in an attribute. Finding where a placeholder stands is only tested.
+- Each placeholder becomes one piece with its value's mark and sound, among the template's own pieces, which have no sound. A plain value's piece has no `<` or `>`, and no quotes if it was found to be in an attribute. Finding where a placeholder stands is only tested.
 - Trusted markup is refused unless it was found to be whole, and to be in an HTML template's visible text.
 
-Of the text that comes back from pieces (the claims are in elision.stet and src/rewrite.stet):
+Of the text that comes back from pieces, with or without sounds (the claims are in elision.stet and src/rewrite.stet):
 - Everything that was read as markup comes back unchanged and in order, and each piece keeps its mark.
 - The only characters that change are those of small words that the rules name, and the spaces after them.
 - No word changes if any of it is in a protected piece. No word merges if any of it is in a pronoun.
 - A word that was given a new spelling is written where it began, and nothing is left of the old one.
-- A lone fixed piece comes back as it is, so a second pass over the text changes nothing.
+- A lone fixed piece with no sound comes back as it is, so a second pass over the text changes nothing.
+- If no piece has a sound, `resolve_sounded` gives the same text as `resolve`.
 
-Of the words that come out, before they're written back (src/settle.stet):
+Of the words that come out, before they're written back (src/settle.stet and src/sounds.stet):
 - Each is a word that was read, or what the rules make of some neighbors. None is lost or moved, and where several rules fit, the first applies.
 - Elision comes before merging. If a word can elide before the word that comes out after it, it doesn't merge into the word before, unless a rule merges its elided form.
-- Nothing elides before a word that's listed in full in `blocks_elision`.
-- No meeting point is missed: at each one that was found, no rule still applies, except to a word that's marked or taken for part of a name. That's stated from the lists of rules, vowels and exceptions, and not with the code that applies them.
+- Nothing elides before a word that's listed in full in `blocks_elision`, even if it has a vowel sound.
+- A piece's sound goes to its first word and no other, and nothing elides before a word that has a consonant sound.
+- No meeting point is missed: at each one that was found, no rule still applies, except to a word that's marked or taken for part of a name. That's stated from the lists of rules, vowels and exceptions and from the words' sounds, and not with the code that applies them.
 - Settling the words always ends, and settling them again changes nothing.
 
 When `Rules.new` accepts the rules, it keeps every elision and merge in order, with the words that it changes and what they become. It drops no fully listed blocking word.
@@ -126,8 +149,9 @@ The proofs take as given how the text was split into markup and words, which wor
 - Splitting the text into words, and finding the meeting points, quotation marks and breaks. That's compared with a plain model, with and without markup, and with examples in four languages.
 - That a value inside a tag or a comment gives the same text as if it were typed there, on generated sentences, and that pieces meet at every other cut in and around a tag.
 - That `<q>` and `</q>` give the same words as « and », on generated sentences.
+- That sentences with sounds agree with the plain model, and that the sound of a value inside a tag changes nothing, on generated sentences.
 - That words away from a meeting point, and names inside a value, are left alone.
-- That a second pass over the resulting pieces changes nothing, since they have to be read again.
+- That a second pass over the resulting pieces changes nothing, since they have to be read again. So is which pieces come back with their sounds.
 - Spelling out a new word with its capitals, which spaces stay, and which piece gets the new text.
 - The rest of reading the rules, including which ones are refused, `only_before`, `allows_elision` and entries with a `*`. So is comparing words whatever their case, apostrophe or hyphen.
 - That time grows in step with the text, up to 3 MB under the demo's French rules. That takes about half a second and 300 MB. Time can be quadratic under rules where the same word can elide and then merge again and again. Under such rules, a value of 8,000 words took 4 seconds.

@@ -101,8 +101,8 @@ pub fn resolve_sounded(pieces: [SoundedPiece], rules: Rules) -> Text {
   texts.join("")
 }
 
-// Like `resolve_pieces`. Each piece also keeps its sound, unless its first word has gone into an
-// earlier piece.
+// Like `resolve_pieces`. A piece also keeps its sound, unless its text has changed and has no word
+// that the sound belongs to, as when "Le Havre" has become "Havre".
 pub fn resolve_sounded_pieces(pieces: [SoundedPiece], rules: Rules) -> List<SoundedPiece> {
   spec bare = without_sounds(pieces)
   spec spelled = sentence.read(bare)

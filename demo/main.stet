@@ -16,4 +16,10 @@ fn main() {
   show(`Une photo de le {x}`, ["chat", "ours", "hibou"], rules)
   show(`Merci de {pronoun:le} {x}`, ["signaler", "aider"], rules)
   show(`La fin de <i>{x}</i>`, ["Antigone", "Les Misérables"], rules, :protected)
+
+  // Spelling doesn't always show how a name starts, so a value can say.
+  notice = Template.html(`Avis de {x}`)
+  for name in [Value { text: "Harry", sound: :consonant }, Value { text: "Ypres", sound: :vowel }] {
+    Console.print(elision.fill(notice, Map.of_pairs([("x", name)]), rules))
+  }
 }

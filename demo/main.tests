@@ -17,5 +17,7 @@ test "the demo prints natural French" {
     "Merci de l'aider",
     "La fin d'<i>Antigone</i>",
     "La fin de <i>Les Misérables</i>",
+    "Avis de Harry",
+    "Avis d'Ypres",
   ]
 }

@@ -90,8 +90,8 @@ fn first_word_of(sentence: Sentence, piece: Size) -> Size? {
   none
 }
 
-// A piece whose first word went into an earlier piece loses its sound, or a second pass would give
-// it to the next word.
+// A piece that has changed only keeps a sound that's still on one of its words. If its first word
+// went into an earlier piece, a second pass would otherwise give the sound to the next word.
 pub fn restored(
   take resolved: List<Piece>,
   pieces: [SoundedPiece],
