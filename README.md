@@ -114,31 +114,32 @@ Where several elisions or merges fit, the first one listed applies.
 ## What's proved
 These hold for any rules, templates, values and pieces, whenever the call returns.
 
+**The proofs start from the text as it was read, and reading it is only tested.** That means telling markup from words, finding the meeting points and what parts two words, and deciding what's a letter and which spellings are the same word. The proofs also assume the claims of Stet's `std`, `html` and `unicode`.
+
 Of a template that was accepted (elision.stet, src/template.stet and src/escaping.stet):
 - It fills whenever each of its names has a plain value, and never when one has no value. A failure names the first placeholder that can't be filled.
-- Its list of names has just those of the placeholders that were read, each once.
-- Each placeholder becomes one piece with its value's mark and sound, among the template's own pieces, which have no sound. A plain value's piece has no `<` or `>`, and no quotes if it was found to be in an attribute. Finding where a placeholder stands is only tested.
+- Its list of names has just those of its placeholders, each once.
+- Each placeholder becomes one piece, with its value's mark and sound. The template's own pieces have no sound. That `fill` returns what these pieces resolve to is only tested.
+- A plain value is written with no `<` or `>`, and in an attribute with no quotes. Finding where a placeholder stands is only tested, so **it isn't proved that a value can't end up in a script or a tag.**
 - Trusted markup is refused unless it was found to be whole, and to be in an HTML template's visible text.
 
-Of the text that comes back from pieces, with or without sounds (the claims are in elision.stet and src/rewrite.stet):
-- Everything that was read as markup comes back unchanged and in order, and each piece keeps its mark.
+Of the text that comes back from pieces, with or without sounds (elision.stet and src/rewrite.stet):
+- All the markup comes back unchanged and in order, and each piece keeps its mark.
 - The only characters that change are those of small words that the rules name, and the spaces after them.
 - No word changes if any of it is in a protected piece. No word merges if any of it is in a pronoun.
-- A word that was given a new spelling is written where it began, and nothing is left of the old one.
-- A lone fixed piece with no sound comes back as it is, so a second pass over the text changes nothing.
+- A word's new spelling is written where the word began, and nothing is left of the old one.
+- A text that's passed back as one fixed piece, with no sound, doesn't change. Passed back as a value it may, since its marks and sounds are gone.
 - If no piece has a sound, `resolve_sounded` gives the same text as `resolve`.
 
-Of the words that come out, before they're written back (src/settle.stet and src/sounds.stet):
-- Each is a word that was read, or what the rules make of some neighbors. None is lost or moved, and where several rules fit, the first applies.
-- Elision comes before merging. If a word can elide before the word that comes out after it, it doesn't merge into the word before, unless a rule merges its elided form.
-- Nothing elides before a word that's listed in full in `blocks_elision`, even if it has a vowel sound.
+Of which words elide and merge, leaving aside their capitals and spaces (src/settle.stet and src/sounds.stet):
+- Each word is either left alone, or elided or merged by one of your rules. None is lost or moved, and where several rules fit, the first applies.
+- Elision comes before merging, so "de le ami" never gives "du ami". A rule may still merge the elided form, as Italian's does for "di l'".
+- Nothing elides before a word that's in `blocks_elision` without a `*`, even if it has a vowel sound.
 - A piece's sound goes to its first word and no other, and nothing elides before a word that has a consonant sound.
-- No meeting point is missed: at each one that was found, no rule still applies, except to a word that's marked or taken for part of a name. That's stated from the lists of rules, vowels and exceptions and from the words' sounds, and not with the code that applies them.
-- Settling the words always ends, and settling them again changes nothing.
+- No rule is left unapplied at a meeting point, unless a mark forbids it or the word is taken for part of a name.
+- Applying the rules always ends, even if one rule's result is another's input.
 
-When `Rules.new` accepts the rules, it keeps every elision and merge in order, with the words that it changes and what they become. It drops no fully listed blocking word.
-
-The proofs take as given how the text was split into markup and words, which words are at a meeting point, what counts as a letter, and which spellings are the same word. They also assume the claims of Stet's `std`, `html` and `unicode`.
+When `Rules.new` accepts the rules, it keeps every elision and merge in order, with the words that it changes and what they become. It also keeps every blocking word that has no `*`. That it keeps your vowels and the other lists is only tested.
 
 ## What's only tested
 - Reading a template: its braces, the order of its names, where a placeholder may stand, and which fault comes first. So is telling whether trusted markup is whole.
@@ -153,7 +154,7 @@ The proofs take as given how the text was split into markup and words, which wor
 - That words away from a meeting point, and names inside a value, are left alone.
 - That a second pass over the resulting pieces changes nothing, since they have to be read again. So is which pieces come back with their sounds.
 - Spelling out a new word with its capitals, which spaces stay, and which piece gets the new text.
-- The rest of reading the rules, including which ones are refused, `only_before`, `allows_elision` and entries with a `*`. So is comparing words whatever their case, apostrophe or hyphen.
+- The rest of reading the rules, including which ones are refused, `vowels`, `only_before`, `allows_elision` and entries with a `*`. So is comparing words whatever their case, apostrophe or hyphen.
 - That time grows in step with the text, up to 3 MB under the demo's French rules. That takes about half a second and 300 MB. Time can be quadratic under rules where the same word can elide and then merge again and again. Under such rules, a value of 8,000 words took 4 seconds.
 
 ## What's checked at run time
