@@ -117,6 +117,22 @@ test "plain text comes back as it was given where no rule applies" (before: Text
   expect elision.fill(template, values, elision.Rules.new()) == before + value
 }
 
+test "in plain text, a line ending or a tab parts words if it's in a value or follows one" {
+  ending = each("\n", "\r\n")
+  expect as_text("Langue : \{x}{ending}Adresse", [("x", "de")]) == "Langue : de{ending}Adresse"
+  expect as_text("Langue : \{x}\nLe pays", [("x", "de")]) == "Langue : de\nLe pays"
+  expect as_text("\{x}\t\{y}", [("x", "de"), ("y", "Allemagne")]) == "de\tAllemagne"
+  expect as_text("Message de \{x}\nObjet", [("x", "")]) == "Message de \nObjet"
+  expect as_text(`Note : {x}`, [("x", "le\nami")]) == "Note : le\nami"
+}
+
+test "any other line ending is a space, as it is in HTML" {
+  expect as_text("près de le\n\{x}", [("x", "étang")]) == "près de l'étang"
+  expect as_text("Avis de \{x}\nMerci", [("x", "Anne")]) == "Avis d'Anne\nMerci"
+  expect as_text("\{pronoun:le}\n\{x}", [("x", "aider")]) == "l'aider"
+  expect as_html("\{x}\nAdresse", [("x", "de")]) == "d'Adresse"
+}
+
 test "an HTML template is read once, and filled many times" {
   template = Template.html(`Photo de <b>{lieu}</b>`)
   expect filled(template, [("lieu", Value { text: "Orléans" })]) == "Photo d'<b>Orléans</b>"
