@@ -17,6 +17,7 @@ const words: List<Text> = [
   "hibou",
   " ",
   "\n",
+  "\t",
   "l'",
   "«",
   "\{",
@@ -247,18 +248,80 @@ test "the same holds when the values have sounds" (seed: u32) {
   })
 }
 
-test "plain text is worded like HTML that shows the same characters" (seed: u32) {
+fn as_references(text: Str) -> Text { text.char_list().map(char => "&#{Int(char)};").join("") }
+
+// Puts a <br> before each line ending or tab of the template's own that has only spaces between it
+// and a placeholder.
+fn with_br_after_placeholders(pieces: [Piece]) -> Text {
+  var source = written(pieces, as_references)
+  for name in names {
+    for count in 0..=3 {
+      before = "\{{name}}{as_references(" ".repeat(count))}"
+      for ending in [as_references("\n"), as_references("\t")] {
+        source = source.replace(before + ending, "{before}<br>{ending}")
+      }
+    }
+  }
+
+  source
+}
+
+fn with_br_inside(value: Value) -> Value {
+  if not (value.text.has('\n') or value.text.has('\t')) { return value }
+  text = escaped(value.text, false).replace("\n", "<br>\n").replace("\t", "<br>\t")
+  Value { ..value, text, is_trusted_markup: true }
+}
+
+test "plain text is worded like HTML that shows the same characters and lines" (seed: u32) {
   rules = french.rules()
   var rng = random.new(seed)
   for _ in 0..200 {
     (pieces, values) = (draft(edit rng), plain_values(edit rng))
     as_text = Template.plain_text(written(pieces, text => text))
-    as_html = Template.html(written(pieces, text => {
-      text.char_list().map(char => "&#{Int(char)};").join("")
-    }))
-
+    as_html = Template.html(with_br_after_placeholders(pieces))
+    html_values = Map.of_pairs(values.map((name, value) => (name, with_br_inside(value))))
     expect elision.fill(as_text, values, rules)
-      == html.unescape(elision.fill(as_html, values, rules))
+      == html.unescape(elision.fill(as_html, html_values, rules).replace("<br>", ""))
+  }
+}
+
+// The tab, and Unicode's line endings.
+const separators: List<Text> = [
+  "\t",
+  "\n",
+  "\r",
+  "\r\n",
+  "\u{b}",
+  "\u{c}",
+  "\u{85}",
+  "\u{2028}",
+  "\u{2029}",
+]
+
+// What may come between a placeholder and the line ending that's right after it.
+const blanks: List<Text> = [" ", "\u{a0}", "\u{202f}", "\u{2069}", `{pronoun: }`, `{protected: }`]
+
+const bare_words: List<Text> = ["de", "à", "le", "Les", "ce", "l'", "ami", "«", " ", " ", "<br>"]
+
+fn separators_in(text: Str) -> List<Char> {
+  text.char_list().filter(char => separators.has("{char}"))
+}
+
+test "plain text never loses a line ending or a tab in a value or right after one" (seed: u32) {
+  rules = french.rules()
+  var rng = random.new(seed)
+  for _ in 0..200 {
+    var template = "", values = Map<Text, Value>(), expected = ""
+    for name in names {
+      text = jumbled(edit rng, [bare_words, bare_words, separators])
+      values[name] = Value { text, mark: Mark.all[rng.below(3)], sound: any_sound(edit rng) }
+      after = jumbled(edit rng, [blanks, separators, ["\{pronoun:\n}"]])
+      template.add(jumbled(edit rng, [bare_words]) + "\{{name}}{after}")
+      expected.add(text + after)
+    }
+
+    filled = elision.fill(Template.plain_text(template + "ami"), values, rules)
+    expect separators_in(filled) == separators_in(expected)
   }
 }
 
