@@ -13,10 +13,11 @@
 7. A value inside a tag or a comment never changes my wording: I get the same text as if I had typed it into the template.
 8. Words in and around `<q>` and `</q>` come out as they would with « and ».
 9. Whatever a plain value holds, it never adds, removes or breaks a tag or an attribute, and readers see it as I gave it, apart from the small words that my rules change.
-10. A filled template gives the same text as its pieces would, cut and escaped by hand.
+10. A filled template gives the same text as its pieces would, cut and escaped by hand, apart from the line endings and tabs of rule 14.
 11. A template that was accepted always fills when each name has a plain value.
 12. Nothing elides before a word that I gave a consonant sound.
-13. A sentence in which no value has a sound comes out as it did before there were sounds.
+13. A sentence in which no value has a sound comes out as it did before there were sounds, apart from rule 14.
+14. In plain text, I never lose a line ending or a tab that's in a value or right after one.
 
 ## Other rules
 - A meeting point is a place where two pieces meet, and not every pair of words. So `de le {ami}` and `de {le ami}` are both fixed, while "Merci de le dire" in the middle of a template is left as its author wrote it.
@@ -42,7 +43,8 @@
 - A `</q>` with no `<q>` is still a closing quotation mark, and `<q/>` parts words, as other self-closing tags do.
 - A straight `"` only opens a quotation if a word comes right after it, and a straight `'` never does. Otherwise they're punctuation, so "de le" before 'ami' gives "du 'ami'".
 - A `'` or `’` right after a word is its apostrophe, even if it closes a quotation. So `‘à {lequel}’` doesn't merge.
-- A single line ending of any kind is a space, and the paragraph separator U+2029 is a blank line. Invisible characters, such as soft hyphens and direction marks, are skipped and kept.
+- In plain text, the spaces between a placeholder and its line ending or tab may be of any kind, may be in marked words, and may have invisible characters among them. A line ending after marked words alone is a space.
+- Unless it parts words in plain text, a single line ending of any kind is a space, and the paragraph separator U+2029 is a blank line. Invisible characters, such as soft hyphens and direction marks, are skipped and kept.
 - Attributes, comments, scripts, style sheets and the fallback in an `<iframe>`, `<noembed>` or `<noframes>` are never changed, even if a value is inserted there.
 - A character reference is only understood with its semicolon.
 - A refusal's position counts Unicode code points, so an accent that's encoded separately counts as one.

@@ -56,7 +56,9 @@ Unused values are ignored. If a value is missing or isn't allowed, `fill` fails 
 - **The template itself is trusted.** Its own markup comes back as it was written, scripts included.
 
 ### Plain-text templates
-Nothing is markup and nothing is escaped, so `<stdin>` and `&amp;` are just characters, in the template and in values. The wording is what an HTML template showing the same characters would give. Trusted markup isn't allowed.
+Nothing is markup and nothing is escaped, so `<stdin>` and `&amp;` are just characters, in the template and in values. The wording is what an HTML template showing the same characters would give, apart from line endings and tabs. Trusted markup isn't allowed.
+
+**A line ending or a tab parts words as `<br>` does, if it's in a value or follows a placeholder** with only spaces between, even when the value is empty. So you never lose one of those. Any other is a space, so that a sentence which you wrapped just before a value is still fixed, and **it can be lost**: `de⏎{x}` with "Anne" gives "d'Anne", and so does a tab there.
 
 ## Pieces
 If you cut and escape a sentence yourself, as in `[:fixed("près de "), :inserted(place)]`, `resolve(pieces, rules)` returns the text. `resolve_pieces` returns the same pieces with their new text. Neither can fail.
@@ -120,7 +122,7 @@ Of a template that was accepted (elision.stet, src/template.stet and src/escapin
 - It fills whenever each of its names has a plain value, and never when one has no value. A failure names the first placeholder that can't be filled.
 - Its list of names has just those of its placeholders, each once.
 - Each placeholder becomes one piece, with its value's mark and sound. The template's own pieces have no sound. That `fill` returns what these pieces resolve to is only tested.
-- A plain value is written with no `<` or `>`, and in an attribute with no quotes. Finding where a placeholder stands is only tested, so **it isn't proved that a value can't end up in a script or a tag.**
+- In HTML, a plain value is written with no `<` or `>`, and in an attribute with no quotes. In plain text, it's never read as any tag but a line break. Finding where a placeholder stands is only tested, so **it isn't proved that a value can't end up in a script or a tag.**
 - Trusted markup is refused unless it was found to be whole, and to be in an HTML template's visible text.
 
 Of the text that comes back from pieces, with or without sounds (elision.stet and src/rewrite.stet):
@@ -144,7 +146,8 @@ When `Rules.new` accepts the rules, it keeps every elision and merge in order, w
 ## What's only tested
 - Reading a template: its braces, the order of its names, where a placeholder may stand, and which fault comes first. So is telling whether trusted markup is whole.
 - That a plain value never adds, removes or breaks a tag or an attribute, and is seen as it was given. That's checked with the `html` package's tokenizer, on generated templates with broken markup.
-- That a filled template gives the same text as its pieces would, cut and escaped by hand, and that plain text is worded like HTML, on generated templates.
+- That a filled HTML template gives the same text as its pieces would, cut and escaped by hand, and that plain text is worded like HTML with a `<br>` where it parts words, on generated templates.
+- That plain text never loses a line ending or a tab that's in a value or right after one, on generated templates.
 - That time grows in step with the template and the result. Reading and filling one with 100,000 names takes about a third of a second and 330 MB.
 - Telling markup from text, and that a new spelling never makes or breaks a tag. On generated sentences with broken markup and tangled rules, a second reader finds the same tags, numbered tags, comments, scripts and invisible characters, in the same order.
 - Splitting the text into words, and finding the meeting points, quotation marks and breaks. That's compared with a plain model, with and without markup, and with examples in four languages.

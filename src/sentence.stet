@@ -283,6 +283,8 @@ fn gap_of(glyphs: [Glyph]) -> Gap {
   gap
 }
 
+pub fn is_line_ending(char: Char) -> Bool { lines_ended(char, none) > 0 }
+
 fn lines_ended(char: Char, next: Char?) -> Int {
   match char {
     '\n' | '\u{b}' | '\u{c}' | '\u{85}' | '\u{2028}' => 1

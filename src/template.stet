@@ -1,4 +1,5 @@
 // Reads a template once, and turns it into pieces for each set of values.
+import unicode
 import ./braces { Part, TemplateError }
 import ./context { Context }
 import ./escaping
@@ -50,15 +51,12 @@ pub fn Template.html(text: Str) -> Template fails TemplateError {
   contexts = placement.contexts_of(cutting.parts)
   if cutting.error is some(error) { fail error }
   Template {
-    segments: List.filled_by(
-      contexts.size,
-      at => html_segment(cutting.parts[at].part, contexts[at]),
-    ),
+    segments: List.filled_by(contexts.size, at => segment_of(cutting.parts[at].part, contexts[at])),
     is_plain_text: false,
   }
 }
 
-fn html_segment(part: Part, here: Context) -> Segment {
+fn segment_of(part: Part, here: Context) -> Segment {
   match part {
     :fixed(text) => :own(:fixed(text))
     :pronoun(text) => :own(:pronoun(text))
@@ -71,19 +69,35 @@ fn html_segment(part: Part, here: Context) -> Segment {
 pub fn Template.plain_text(text: Str) -> Template fails TemplateError {
   cutting = braces.cut(text)
   if cutting.error is some(error) { fail error }
-  Template {
-    segments: cutting.parts.map(located => plain_segment(located.part)),
-    is_plain_text: true,
+
+  // The spaces after a placeholder are written as its value is, and may run through several parts.
+  var segments = List<Segment>(), follows_placeholder = false
+  for located in cutting.parts {
+    segment = segment_of(located.part, :text(:ordinary))
+    :own(piece) = segment else {
+      segments.push(segment)
+      follows_placeholder = true
+      continue
+    }
+
+    spaces = if follows_placeholder { leading_spaces(piece.text()) } else { "" }
+    rest = piece.text()[spaces.size..]
+    segments.push(:own(piece.with_text(escaping.for_lines(spaces) + escaping.for_text(rest))))
+    follows_placeholder = rest.is_empty()
   }
+
+  Template { segments, is_plain_text: true }
 }
 
-fn plain_segment(part: Part) -> Segment {
-  match part {
-    :fixed(text) => :own(:fixed(escaping.for_text(text)))
-    :pronoun(text) => :own(:pronoun(escaping.for_text(text)))
-    :protected(text) => :own(:protected(escaping.for_text(text)))
-    :placeholder(name) => :slot(Slot { name, context: :text(:ordinary) })
+// They include line endings, tabs and the invisible characters that a reader skips.
+fn leading_spaces(text: Str) -> Str {
+  var size = 0
+  for char in text.chars {
+    if not (char.is_space() or unicode.is_default_ignorable(char)) { break }
+    size += char.utf8_size()
   }
+
+  text[..size]
 }
 
 spec fn has_placeholder(segments: [Segment], name: Str) -> Bool {
@@ -135,15 +149,15 @@ spec fn are_pieces_of(
     match segment {
       :own(piece) => pieces[i].piece == piece and pieces[i].sound is none
       :slot(slot) => values.get(slot.name) is some(value)
-        and is_written(value, slot, pieces[i].piece)
+        and is_written(value, slot, template.is_plain_text, pieces[i].piece)
         and pieces[i].sound == value.sound
     }
   }
 }
 
 // The piece has the value's mark. Unless the value is trusted, nothing in it can start or end a
-// tag, or end the attribute that it's in.
-spec fn is_written(value: Value, slot: Slot, piece: Piece) -> Bool {
+// tag, or end the attribute that it's in. Plain text has a <br> for each line ending and tab.
+spec fn is_written(value: Value, slot: Slot, is_plain_text: Bool, piece: Piece) -> Bool {
   has_mark = match value.mark {
     :ordinary => piece is :inserted(_)
     :pronoun => piece is :pronoun(_)
@@ -153,6 +167,8 @@ spec fn is_written(value: Value, slot: Slot, piece: Piece) -> Bool {
   has_mark
     and if value.is_trusted_markup {
       piece.text() == value.text
+    } else if is_plain_text {
+      escaping.has_only_breaks(piece.text())
     } else {
       escaping.has_no_brackets(piece.text())
         and (slot.context is :text(_) or escaping.has_no_quotes(piece.text()))
@@ -176,7 +192,7 @@ fn Slot.piece_for(self, values: Map<Text, Value>, is_plain_text: Bool) -> Sounde
   value = values.get(@name) else fail FillError { name: @name, reason: :missing }
   if @refusal(value, is_plain_text) is some(reason) { fail FillError { name: @name, reason } }
 
-  text = @html_for(value)
+  text = @html_for(value, is_plain_text)
   piece: Piece = match value.mark {
     :ordinary => :inserted(text)
     :pronoun => :pronoun(text)
@@ -193,8 +209,9 @@ fn Slot.refusal(self, value: Value, is_plain_text: Bool) -> Reason? {
   if trusted.is_whole(value.text, enclosure) { none } else { :markup_not_whole }
 }
 
-fn Slot.html_for(self, value: Value) -> Text {
+fn Slot.html_for(self, value: Value, is_plain_text: Bool) -> Text {
   if value.is_trusted_markup { return value.text }
+  if is_plain_text { return escaping.for_lines(value.text) }
   if @context is :text(_) {
     escaping.for_text(value.text)
   } else {

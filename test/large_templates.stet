@@ -38,6 +38,13 @@ fn main() {
     is_html: false,
   )
   check(
+    "many lines of plain text",
+    numbered("\{n#} \nAnne "),
+    Value { text: "de\tà le" },
+    "de\tau \nAnne ".repeat(count),
+    is_html: false,
+  )
+  check(
     "many sounds",
     numbered(`Avis de <b>{n#}</b>. `),
     Value { text: "Ypres", sound: :vowel },
