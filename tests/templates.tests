@@ -205,6 +205,30 @@ test "what's out of place in HTML is refused, and accepted in plain text" {
   }
 }
 
+test "a placeholder is refused in the template's own javascript: address" {
+  expect Template.html(`<a href="javascript:show('{x}')">`) fails TemplateError {
+    fault: :in_code_attribute,
+    position: 27,
+  }
+
+  expect Template.html(`<form action=" JavaScript&#58;go({x})">`) fails TemplateError {
+    fault: :in_code_attribute,
+    position: 34,
+  }
+}
+
+test "any other address takes a value, and so does text that only mentions javascript:" {
+  text = each(
+    `<a title="JavaScript: {x}">`,
+    `<a href="/aide/javascript:{x}">`,
+    `<a href="{x}">`,
+    `<a href="{x}javascript:{x}">`,
+    `<img src="data:image/png;base64,{x}">`,
+  )
+  expect as_html(text, [("x", "javascript:a('')")])
+    == text.replace(`{x}`, "javascript:a(&#39;&#39;)")
+}
+
 test "the first fault is given, whether it's a brace or a place" {
   expect Template.html(`<a href={u}> {`) fails TemplateError { fault: :in_tag, position: 9 }
   expect Template.html(`} <a href={u}>`) fails TemplateError { fault: :stray_brace, position: 1 }
