@@ -51,6 +51,7 @@
 - Marked words are the template's own text, so in HTML they may hold tags and references, as in `{protected:Le <i>Monde</i>}`. They have to start and end in visible text, and can't end partway through a tag or a reference.
 - After an `&` and any letters or digits, a placeholder is taken to complete a reference, whether or not one starts that way. So `R&D{x}` is refused, and `R&amp;D{x}` isn't. Numbered tags count as tags, so `<1{x}` is refused too.
 - A placeholder is refused in `<xmp>`, `<plaintext>` and CDATA, where readers would see `&lt;` for a value's `<`. It's also refused in the quoted value of an end tag or of a tag that never ends, which a browser drops.
+- If a placeholder comes before an address's colon, as in `href="{base}javascript:{x}"`, a value supplies the address, so it's accepted even though that value could be empty.
 - The text of a `<title>` or a `<textarea>` is visible text.
 - The `encoding` of MathML's `<annotation-xml>` counts as code, since it decides how the tags after it are read.
 - In trusted markup, a numbered tag has to be closed too, by its own end tag or by `</>`. So does an element whose end tag HTML lets you leave out, such as `<p>`.

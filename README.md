@@ -49,9 +49,9 @@ Unused values are ignored. If a value is missing or isn't allowed, `fill` fails 
 
 ### HTML templates
 - **A placeholder may stand in visible text, or in an attribute's quoted value,** where it makes no meeting point. Marked words may stand only in visible text.
-- **Both are refused anywhere else:** elsewhere in a tag, in a comment, script, style sheet or frame's fallback, in an attribute that holds code (`on…`, `style`, `srcdoc`), or where they could complete a tag or a reference, as in `<{x}>` and `&{x};`. They're also refused in a tag that never ends, and in `<xmp>`, `<plaintext>` and CDATA, where nothing can be escaped.
+- **Both are refused anywhere else:** elsewhere in a tag, in a comment, script, style sheet or frame's fallback, in an attribute that holds code (`on…`, `style`, `srcdoc`), in an `href`, `xlink:href`, `src`, `action` or `formaction` that the template starts with `javascript:`, however it's spelled, or where they could complete a tag or a reference, as in `<{x}>` and `&{x};`. They're also refused in a tag that never ends, and in `<xmp>`, `<plaintext>` and CDATA, where nothing can be escaped.
 - **A plain value's `&`, `<` and `>` are escaped,** and in an attribute so are `"` and `'`. Nothing else is, so a browser treats its spaces, line endings and NULs as it does any others.
-- **Addresses aren't checked.** `<a href="{url}">` takes `javascript:…` like any other value, and nothing is percent-encoded. Check an address before you insert it.
+- **An address that a value supplies is yours to check.** `<a href="{url}">` takes `javascript:…` like any other value, and nothing is percent-encoded. The same goes for a value in a `data:` address, and in a framework's attributes, such as `@click`: both are accepted, and can run code.
 - **Trusted markup only goes into visible text, and must be whole.** It closes, in order, just the elements that it opens, and ends where a placeholder could stand in visible text. Self-closing tags, and those such as `<br>`, need no closing.
 - **The template itself is trusted.** Its own markup comes back as it was written, scripts included.
 
@@ -145,6 +145,7 @@ When `Rules.new` accepts the rules, it keeps every elision and merge in order, w
 
 ## What's only tested
 - Reading a template: its braces, the order of its names, where a placeholder may stand, and which fault comes first. So is telling whether trusted markup is whole.
+- That a placeholder is refused in a `javascript:` address, on generated spellings of one.
 - That a plain value never adds, removes or breaks a tag or an attribute, and is seen as it was given. That's checked with the `html` package's tokenizer, on generated templates with broken markup.
 - That a filled HTML template gives the same text as its pieces would, cut and escaped by hand, and that plain text is worded like HTML with a `<br>` where it parts words, on generated templates.
 - That plain text never loses a line ending or a tab that's in a value or right after one, on generated templates.

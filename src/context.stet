@@ -135,7 +135,8 @@ fn Survey.add_attributes(edit self, tag: html.Tag, source: Str, start: Size) {
 
     (found, end) = scan.attribute(source, at)
     if found.name_end < found.value_start and source[found.value_start - 1] is '"' | '\'' {
-      is_code = holds_code(tag.name, source[found.name_start..found.name_end].lower_ascii())
+      name = source[found.name_start..found.name_end].lower_ascii()
+      is_code = holds_code(tag.name, name, source[found.value_start..found.value_end])
       @add(found.value_start, if is_code { :code_attribute } else { :attribute })
       @add(end, :tag)
     }
@@ -145,10 +146,23 @@ fn Survey.add_attributes(edit self, tag: html.Tag, source: Str, start: Size) {
 }
 
 // The encoding of an <annotation-xml> decides whether the tags in it are read as HTML or as MathML.
-fn holds_code(tag_name: Str, attribute: Str) -> Bool {
+fn holds_code(tag_name: Str, attribute: Str, value: Str) -> Bool {
   attribute.starts_with("on")
     or attribute is "style" | "srcdoc"
     or tag_name == "annotation-xml" and attribute == "encoding"
+    or attribute is "href" | "xlink:href" | "src" | "action" | "formaction"
+      and is_script_address(value)
+}
+
+const controls_and_space = ascii_set_where(byte => byte <= ' ')
+
+// A browser skips the spaces and control characters that start an address, and the tabs and line
+// endings anywhere in it.
+fn is_script_address(written: Str) -> Bool {
+  address = html.unescape_attribute(scan.normalize_text(written))
+  (scheme, some(_)) =
+    address[address.bytes.skip(0, controls_and_space)..].cut(':') else return false
+  scheme.split_in(ascii_set("\t\n\r")).list().join("").equals_no_case_ascii("javascript")
 }
 
 // Whether more text could make a character reference of the end of this one.
