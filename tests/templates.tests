@@ -229,6 +229,39 @@ test "any other address takes a value, and so does text that only mentions javas
     == text.replace(`{x}`, "javascript:a(&#39;&#39;)")
 }
 
+const hidden_by_broken_markup: List<(Text, Int)> = [
+  (`<div><svg></div><script/>{x}</script>`, 26),
+  (`<div><math></div><style/>{x}</style>`, 26),
+  (`<div><svg></div><xmp>{x}</xmp>`, 22),
+  (`<div><svg></div><textarea><a title="</textarea><img src=x {x}>">`, 59),
+  (`<svg><desc><b></desc><script/>{x}</script>`, 31),
+  (`<svg><desc><b></svg></b></desc><textarea><script>{x}`, 50),
+  (`<svg><desc><b><![CDATA[><script>]]>{x}`, 36),
+  (`<table><svg><desc><table></table></desc><script/>{x}`, 50),
+  (`<noscript><a title="</noscript><img src=x {x}>">`, 43),
+  (`<noscript><a title="</nos{x}><script>">`, 26),
+  (`<noscript><svg></noscript><script/>{x}`, 36),
+  (`<select><title><script>{x}`, 24),
+  (`<template><col><title></template><script>{x}`, 42),
+  (`<frameset><title><frame onload="{x}">`, 33),
+]
+
+test "a placeholder is refused where broken markup could make code or a tag of it" {
+  (text, position) = each(hidden_by_broken_markup)
+  expect Template.html(text) fails TemplateError { position, .. }
+}
+
+test "words are still fixed in and after SVG, even if something in it isn't closed" {
+  text = each(
+    `<div><svg><text>de {x}</text></svg></div>`,
+    `<div><svg><path d="M0 0"></svg></div>de {x}`,
+    `<div><svg><path d="M0 0"></svg></div><script>a<b</script>de {x}`,
+    `<div><svg></div><script>go()</script><textarea>de {x}</textarea>`,
+    `<svg><foreignObject><ul><li>a<li>de {x}</ul></foreignObject></svg>`,
+  )
+  expect as_html(text, [("x", "Anne")]) == text.replace(`de {x}`, "d'Anne")
+}
+
 test "the first fault is given, whether it's a brace or a place" {
   expect Template.html(`<a href={u}> {`) fails TemplateError { fault: :in_tag, position: 9 }
   expect Template.html(`} <a href={u}>`) fails TemplateError { fault: :stray_brace, position: 1 }
