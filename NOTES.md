@@ -12,7 +12,7 @@
 6. No meeting point is missed, and nothing else is touched: only the small words that my rules name, and the spaces after them.
 7. A value inside a tag or a comment never changes my wording: I get the same text as if I had typed it into the template.
 8. Words in and around `<q>` and `</q>` come out as they would with « and ».
-9. Whatever a plain value holds, it never adds, removes or breaks a tag or an attribute, and readers see it as I gave it, apart from the small words that my rules change.
+9. Whatever a plain value holds, it never adds, removes or breaks a tag or an attribute, or lands in a script, however broken the template. Readers see it as I gave it, apart from the small words that my rules change.
 10. A filled template gives the same text as its pieces would, cut and escaped by hand, apart from the line endings and tabs of rule 14.
 11. A template that was accepted always fills when each name has a plain value.
 12. Nothing elides before a word that I gave a consonant sound.
@@ -55,7 +55,8 @@
 - The text of a `<title>` or a `<textarea>` is visible text.
 - The `encoding` of MathML's `<annotation-xml>` counts as code, since it decides how the tags after it are read.
 - In trusted markup, a numbered tag has to be closed too, by its own end tag or by `</>`. So does an element whose end tag HTML lets you leave out, such as `<p>`.
-- Trusted markup isn't whole if it would end a `<title>`, a `<textarea>`, an `<svg>` or a `<math>` that the template put it in. So inside `<svg>` it can't have a tag such as `<b>`. `<script/>` and `<title/>` aren't whole either, since HTML leaves them open.
+- Trusted markup isn't whole if it would end a `<title>`, a `<textarea>`, an `<svg>` or a `<math>` that the template put it in. So inside `<svg>` it can't have a tag such as `<b>`. `<script/>` and `<title/>` aren't whole either, since HTML leaves them open. Nor are `<select/>`, `<template/>` and `<noscript/>`, or a `<b/>` in the HTML inside SVG or MathML.
+- In a `<noscript>`, a placeholder in an attribute is refused right after a `<` or a `</` and any letters, since a value could make `</noscript` of them.
 - A sound belongs to the word that has the value's first letter or digit. So a value such as "-" or "…" has no word, and "(Ypres)" with a vowel sound still gives "de (Ypres)".
 - If a value starts by continuing a word, its sound does nothing, even if more words follow in it.
 - A word keeps its sound when it elides, and a merged word has its first word's sound. So a consonant sound on the "à" of `jusque {à} le port` gives "jusque au port", and one on `beaucoup de {des amis}` still gives "beaucoup d'amis".

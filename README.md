@@ -50,10 +50,22 @@ Unused values are ignored. If a value is missing or isn't allowed, `fill` fails 
 ### HTML templates
 - **A placeholder may stand in visible text, or in an attribute's quoted value,** where it makes no meeting point. Marked words may stand only in visible text.
 - **Both are refused anywhere else:** elsewhere in a tag, in a comment, script, style sheet or frame's fallback, in an attribute that holds code (`on…`, `style`, `srcdoc`), in an `href`, `xlink:href`, `src`, `action` or `formaction` that the template starts with `javascript:`, however it's spelled, or where they could complete a tag or a reference, as in `<{x}>` and `&{x};`. They're also refused in a tag that never ends, and in `<xmp>`, `<plaintext>` and CDATA, where nothing can be escaped.
+- **Both are refused wherever [broken markup](#broken-markup) leaves it unsure** how a browser reads them.
 - **A plain value's `&`, `<` and `>` are escaped,** and in an attribute so are `"` and `'`. Nothing else is, so a browser treats its spaces, line endings and NULs as it does any others.
-- **An address that a value supplies is yours to check.** `<a href="{url}">` takes `javascript:…` like any other value, and nothing is percent-encoded. The same goes for a value in a `data:` address, and in a framework's attributes, such as `@click`: both are accepted, and can run code.
+- **An address that a value supplies is yours to check.** `<a href="{url}">` takes `javascript:…` like any other value, and nothing is percent-encoded. The same goes for a value in a `data:` address, and in a framework's attributes, such as `@click`: both are accepted, and can run code. So is one in any attribute that isn't named above.
 - **Trusted markup only goes into visible text, and must be whole.** It closes, in order, just the elements that it opens, and ends where a placeholder could stand in visible text. Self-closing tags, and those such as `<br>`, need no closing.
 - **The template itself is trusted.** Its own markup comes back as it was written, scripts included.
+
+### Broken markup
+What's open around a `<script>`, `<style>`, `<title>`, `<textarea>`, `<xmp>`, `<plaintext>`, `<iframe>`, `<noembed>`, `<noframes>` or CDATA section decides whether a browser finds tags in it. That's taken to be unsure:
+- For the rest of the template, once SVG or MathML is broken. That's by an end tag that closes nothing in it, as in `<div><svg></div>`, or by HTML where it can't stand, as in `<svg><p>`. An unclosed `<path>` is fine.
+- For the rest of the template, once the HTML inside SVG or MathML isn't closed in order, even where HTML lets you leave out `</li>`. The same goes for a form in a form there, a link in an SVG link, and a table that's misbuilt, is between another's cells, or is in a `<template>` that has rows with no `<table>`.
+- For the rest of the template, after a `<frameset>`, a `<noscript>` in another, or a `<select>`, `<template>` and `<noscript>` that overlap.
+- Inside a `<select>`, apart from a script, and inside a `<template>` that starts with `<col>`. CDATA is also unsure in the HTML inside SVG or MathML.
+
+Placeholders are still accepted there, until one of those elements has a `<` before its end tag, or CDATA has a `>` before its `]]>`. **Every placeholder after that is refused,** with the fault `after_broken_markup`. So is every one after a `</noscript>` that's inside an attribute, a comment or one of those elements, since a browser that runs scripts ends the `<noscript>` there.
+
+A template is read as if it stood in a page's body, and trusted markup is only checked for being whole.
 
 ### Plain-text templates
 Nothing is markup and nothing is escaped, so `<stdin>` and `&amp;` are just characters, in the template and in values. The wording is what an HTML template showing the same characters would give, apart from line endings and tabs. Trusted markup isn't allowed.
@@ -147,6 +159,7 @@ When `Rules.new` accepts the rules, it keeps every elision and merge in order, w
 - Reading a template: its braces, the order of its names, where a placeholder may stand, and which fault comes first. So is telling whether trusted markup is whole.
 - That a placeholder is refused in a `javascript:` address, on generated spellings of one.
 - That a plain value never adds, removes or breaks a tag or an attribute, and is seen as it was given. That's checked with the `html` package's tokenizer, on generated templates with broken markup.
+- That a plain value never lands in a script or a tag, however broken the template, and that well-formed ones are accepted. That's checked on generated HTML, SVG and MathML, against a plain model of the standard's parser. No browser is run.
 - That a filled HTML template gives the same text as its pieces would, cut and escaped by hand, and that plain text is worded like HTML with a `<br>` where it parts words, on generated templates.
 - That plain text never loses a line ending or a tab that's in a value or right after one, on generated templates.
 - That time grows in step with the template and the result. Reading and filling one with 100,000 names takes about a third of a second and 330 MB.

@@ -25,6 +25,7 @@ pub table Fault       | message: Str {
   in_verbatim_text    | "nothing can be escaped in <xmp>, <plaintext> or CDATA"
   completes_tag       | "this could be part of a tag, and a literal < is written &lt;"
   completes_reference | "this could be part of a reference, and a literal & is written &amp;"
+  after_broken_markup | "the markup before this is broken, so a browser could take this for code or a tag"
 }
 
 pub TemplateError is Shown {

@@ -2,37 +2,46 @@
 import html
 import html/scan
 import ./markup
+import ./nesting { Nesting }
 
 pub type Context =
-  | text(Enclosure)  // Visible text.
-  | attribute        // The quoted value of an attribute that isn't code.
+  | text(Enclosure)     // Visible text.
+  | attribute           // The quoted value of an attribute that isn't code.
+  | noscript_attribute  // The same in a <noscript>, which a </noscript> there would end.
   | code_attribute
   | tag  // Anywhere else in a tag, or anywhere in one that never ends.
   | comment
   | code          // A script, a style sheet or a frame's fallback.
   | foreign_code  // The same in SVG or MathML, where tags are still tags.
   | verbatim      // Visible text in which references aren't understood.
+  | unsure        // Browsers may not find the same tags as the tokenizer, from here on.
 
-// An element that changes how the markup in it is read. SVG and MathML are foreign.
-pub table Enclosure | start_tag: Str {
-  ordinary          | ""
-  title             | "<title>"
-  textarea          | "<textarea>"
-  svg               | "<svg>"
-  math              | "<math>"
-  html_in_foreign   | "<svg><desc>"
+// An element that changes how the markup in it is read. SVG and MathML are foreign. After broken
+// markup, it may be unknown whether they're still open.
+pub table Enclosure | start_tag: Str | depth: Int {
+  ordinary          | ""             | 0
+  title             | "<title>"      | 0
+  textarea          | "<textarea>"   | 0
+  svg               | "<svg>"        | 1
+  math              | "<math>"       | 1
+  html_in_foreign   | "<svg><desc>"  | 2
+  unknown           | "<svg></div>"  | 1
 }
 
 // Stands for a value. It takes up room, and is no part of a reference or the start of a tag.
 pub const filler = "_"
 
-// The regions are in order, and each runs to the start of the next.
-pub type Survey { regions: List<Region>, open: List<Element> = [] }
+pub type Survey {
+  // They're in order, and each runs to the start of the next.
+  regions: List<Region>,
+  pub readonly nesting: Nesting = Nesting.new(),
+  // The context in an open element that has only text in it, such as <script> or <title>.
+  raw: Context? = none,
+  // Where a browser that runs scripts ends the open <noscript>, having read no tags in it.
+  noscript_end: Size? = none,
+}
 
 type Region { start: Size, context: Context }
-
-// An open element that gives its contents a context of their own.
-type Element { name: Text, context: Context }
 
 pub fn survey(text: Str) -> Survey {
   // With the filler, a comment that's still open at the end has that offset inside it.
@@ -40,7 +49,13 @@ pub fn survey(text: Str) -> Survey {
   var found = Survey { regions: [Region { start: 0, context: :text(:ordinary) }] }
   var tokens = html.tokenizer(source), start = tokens.position
   while tokens.next() is some(token) {
-    found.add_token(token, source[..tokens.position], token_start(source, start, tokens.position))
+    start = token_start(source, start, tokens.position)
+    if not found.is_sure_of(token, source, start, tokens.position) {
+      found.add(start + 1, :unsure)
+      return found
+    }
+
+    found.add_token(token, source, start, tokens.position)
     start = tokens.position
   }
 
@@ -62,72 +77,77 @@ fn token_start(source: Str, from: Size, end: Size) -> Size {
 fn Survey.add(edit self, start: Size, context: Context) { @regions.push(Region { start, context }) }
 
 // The context that the next token starts in.
-fn Survey.current(self) -> Context { @open.last()?.context else :text(:ordinary) }
-
-// Adds the token that runs from `start` to the end of `source`.
-fn Survey.add_token(edit self, token: html.Token, source: Str, start: Size) {
-  match token {
-    :start(tag) => {
-      @add(start + 1, :tag)
-      if @current() is :text(_) { @add_attributes(tag, source, start) }
-      @open_element(tag)
-    }
-    :end(name) => {
-      @add(start + 1, :tag)
-      if @open.last() is some(element) and element.name == name { _ = @open.pop() }
-    }
-    :comment(_) => @add(start + 1, :comment)
-    :text(_) => {
-      reads_markup = @current() is :text(enclosure) and enclosure is not :title | :textarea
-      if reads_markup and source[start..].starts_with("<![CDATA[") { @add(start + 1, :verbatim) }
-    }
-  }
-
-  @add(source.size, @current())
+fn Survey.current(self) -> Context {
+  around = @nesting.context()
+  if around is :text(_) { @raw else around } else { around }
 }
 
-// In SVG a script can have elements in it, and all of their text is still code.
-fn Survey.open_element(edit self, tag: html.Tag) {
-  inner = context_inside(tag, @current()) else return
-  context = if @current() is :text(_) { inner } else { @current() }
-  @open.push(Element { name: tag.name, context })
+// Whether every browser finds the token at start..end, and the same tags right after it. Only a
+// <noscript>, CDATA and raw text are read by what's open around them.
+fn Survey.is_sure_of(self, token: html.Token, source: Str, start: Size, end: Size) -> Bool {
+  if @noscript_end is some(at) and at < end { return at == start and token is :end(_) }
+
+  if token is :start(tag) and raw_context(tag.name) is not none {
+    if @nesting.is_foreign(tag.name) == tag.foreign { return true }
+
+    // With no < before its end tag, it makes no difference whether the text is raw.
+    size = source[end..].find('<') else return true
+    return tag.name != "plaintext" and scan.is_end_tag(source, end + size, tag.name)
+  }
+
+  // A section ends at ]]>, and a comment at the first >.
+  written = source[start..end]
+  @raw is not none
+    or not written.starts_with("<![CDATA[")
+    or @nesting.has_cdata() == (token is :text(_))
+    or written.ends_with("]]>") and written.count(">") == 1
 }
 
-// Returns none if the tag leaves the context as it was. Only SVG and MathML can close with a />.
-fn context_inside(tag: html.Tag, outside: Context) -> Context? {
-  if tag.is_self_closing and (tag.foreign or tag.name is "svg" | "math") { return none }
-  if not markup.shows_content(tag.name) {
-    return if tag.foreign { :foreign_code } else { :code }
-  }
-
-  if tag.foreign and outside is :text(:svg | :math) {
-    if holds_html(tag.name, outside) { return :text(:html_in_foreign) }
-
-    // A nested one changes nothing, but its end tag mustn't be taken for the outer one's.
-    return if tag.name is "svg" | "math" { outside } else { none }
-  }
-
-  match tag.name {
-    "svg" => :text(:svg)
-    "math" => :text(:math)
+// The context in an HTML element whose text is raw, so that only its own end tag is a tag.
+fn raw_context(tag_name: Str) -> Context? {
+  match tag_name {
     "title" => :text(:title)
     "textarea" => :text(:textarea)
     "xmp" | "plaintext" => :verbatim
-    else => none
+    else => if markup.shows_content(tag_name) { none } else { :code }
   }
 }
 
-// `html.is_integration_tag` doesn't tell SVG's names from MathML's.
-table holds_html(tag_name: Str, outside: Context) -> Bool {
-  "foreignobject" or "desc" or "title"    | :text(:svg)  => true
-  "mi" or "mo" or "mn" or "ms" or "mtext" | :text(:math) => true
-  _                                       | _            => false
+fn Survey.add_token(edit self, token: html.Token, source: Str, start: Size, end: Size) {
+  match token {
+    :start(tag) => {
+      @add(start + 1, :tag)
+      if @current() is :text(_) { @add_attributes(tag, source[..end], start) }
+      if @nesting.is_foreign(tag.name) != true {
+        @raw = raw_context(tag.name)
+        if tag.name == "noscript" and @noscript_end is none {
+          @noscript_end = scan.raw_text_end(source, end, tag.name)
+        }
+      }
+
+      @nesting.start(tag)
+    }
+    :end(name) => {
+      @add(start + 1, :tag)
+      @raw = none
+      if @noscript_end == start { @noscript_end = none }
+      @nesting.end(name)
+    }
+    :comment(_) => @add(start + 1, :comment)
+    :text(_) => {
+      reads_markup = @raw is none and @current() is :text(_)
+      if reads_markup and source[start..end].starts_with("<![CDATA[") { @add(start + 1, :verbatim) }
+    }
+  }
+
+  @add(end, @current())
 }
 
 const ends_tag_name = ascii_set(" \t\n\u{c}\r/>")
 
 // `tag.attributes` doesn't say where they are, and leaves out repeats.
 fn Survey.add_attributes(edit self, tag: html.Tag, source: Str, start: Size) {
+  plain: Context = if @noscript_end is none { :attribute } else { :noscript_attribute }
   var at = start + (source[start..].find_in(ends_tag_name) else panic("a tag ends in >"))
   loop {
     at = source.bytes.skip(at, ends_tag_name)
@@ -137,7 +157,7 @@ fn Survey.add_attributes(edit self, tag: html.Tag, source: Str, start: Size) {
     if found.name_end < found.value_start and source[found.value_start - 1] is '"' | '\'' {
       name = source[found.name_start..found.name_end].lower_ascii()
       is_code = holds_code(tag.name, name, source[found.value_start..found.value_end])
-      @add(found.value_start, if is_code { :code_attribute } else { :attribute })
+      @add(found.value_start, if is_code { :code_attribute } else { plain })
       @add(end, :tag)
     }
 
@@ -170,8 +190,8 @@ pub fn ends_in_open_reference(text: Str) -> Bool {
   text.cut_last('&').1 is some(rest) and is_alphanumeric(rest.trim_prefix("#"))
 }
 
-// Whether more text could make a tag of the end of this one, which is visible text. That may be a
-// numbered tag, or the end tag of a <title> or a <textarea>.
+// Whether more text could make a tag of the end of this one, where a tag could start. That may be
+// a numbered tag, or the end tag of a <title>, a <textarea> or a <noscript>.
 pub fn ends_in_open_tag(text: Str) -> Bool {
   rest = text.cut_last('<').1 else return false
   if rest.strip_prefix("/") is some(name) { return is_alphanumeric(name.trim_suffix("/")) }

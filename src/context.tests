@@ -62,6 +62,39 @@ test at_bar {
   "<svg>a</><![CDATA[|]]>"                  => :verbatim
 }
 
+test "whether SVG is still open is unknown after anything that a browser would repair" {
+  broken = each(
+    "<svg></div>",
+    "<svg><b>",
+    "<svg><desc><b></desc>",
+    "<svg><desc><form><form>",
+    "<svg><a><desc><a>",
+    "<svg><desc><td>",
+    "<svg><desc><table><b>",
+    "<svg><desc><table><colgroup><b>",
+    "<table><noscript><td></noscript><svg><desc><table>",
+    "<template><tr></table><svg><desc><table>",
+    "<math><mi><b><mglyph>",
+    "<select><svg><input>",
+    "<select><template></select>",
+    "<noscript><svg><noscript>",
+    "<frameset>",
+  )
+  expect at_bar("{broken}|") == :text(:unknown)
+  expect at_bar("{broken}<style>a</style><![CDATA[b]]><a c='|'>") is :attribute
+    | :noscript_attribute
+  expect at_bar("{broken}<title>|</title>") == :text(:title)
+  expect at_bar("{broken}<script/>|") == :code
+  expect at_bar(broken + each("<style><b></style>|", "<![CDATA[>]]>|")) == :unsure
+}
+
+// The tokenizer stops counting at a depth of 1,000.
+test "raw text isn't trusted where the tokenizer has lost track of SVG" {
+  deep = "<svg>".repeat(2000) + "<desc>"
+  expect at_bar("{deep}<script/>|") == :code
+  expect at_bar("{deep}<title><b c='|'>") == :unsure
+}
+
 test "a reference is open until something other than its name or its number follows" {
   expect ends_in_open_reference(each("&", "a &am", "R&D", "&frac1", "&#", "&#x2f"))
   expect not ends_in_open_reference(each("", "amp", "& ", "&amp;", "&b=", "&é", "&a#"))

@@ -42,20 +42,24 @@ fn sample_of(part: Part) -> Str {
 // Says why a placeholder can't stand here, right after the text `before`.
 fn placeholder_fault(here: Context, before: Str) -> Fault? {
   match here {
-    :text(_) if context.ends_in_open_tag(before) => :completes_tag
-    :text(_) | :attribute if context.ends_in_open_reference(before) => :completes_reference
-    :text(_) | :attribute => none
+    :text(_) | :noscript_attribute if context.ends_in_open_tag(before) => :completes_tag
+    :text(_) | :attribute | :noscript_attribute => if context.ends_in_open_reference(before) {
+      :completes_reference
+    } else {
+      none
+    }
     :code_attribute => :in_code_attribute
     :tag => :in_tag
     :comment if before.ends_with("</") => :completes_tag  // The filler made a comment of it.
     :comment => :in_comment
     :code | :foreign_code => :in_code
     :verbatim => :in_verbatim_text
+    :unsure => :after_broken_markup
   }
 }
 
 fn mark_fault(here: Context, before: Str) -> Fault? {
-  if here is :attribute { :in_tag } else { placeholder_fault(here, before) }
+  if here is :attribute | :noscript_attribute { :in_tag } else { placeholder_fault(here, before) }
 }
 
 // The marked words are the first `size` bytes of `text`. What follows them is known, so "AT&T" is

@@ -18,6 +18,9 @@ fn is_whole_in(text: Str, enclosure: Enclosure) -> Bool {
   survey = context.survey(source)
   if survey.context_at(source.size) != :text(enclosure) { return false }
 
+  // In SVG's HTML, a <b/> that's left open would change how the template's next tags are read.
+  if survey.nesting.depth() != enclosure.depth { return false }
+
   var open = List<Text>()
   for tag in markup.read(source).tags {
     if tag.start < enclosure.start_tag.size { continue }
@@ -26,7 +29,6 @@ fn is_whole_in(text: Str, enclosure: Enclosure) -> Bool {
       :opens(name) => open.push(name)
       :closes(name) => if open.pop() != name { return false }
       :closes_numbered => if not (open.pop() is some(name) and name[0].is_digit()) { return false }
-      :ends_foreign => return false
       :nothing => {}
     }
   }
@@ -38,7 +40,6 @@ type Effect =
   | opens(Text)
   | closes(Text)
   | closes_numbered  // </>
-  | ends_foreign     // A tag such as <b> closes all the SVG or MathML that it's in.
   | nothing
 
 // `written` is one tag or comment.
@@ -52,7 +53,6 @@ fn effect_of(written: Str, is_foreign: Bool) -> Effect {
 
   var tokens = html.tokenizer(written)
   match tokens.next() else panic("a tag or a comment is a token") {
-    :start(tag) if is_foreign and html.is_breakout_tag(tag) => :ends_foreign
     :start(tag) if tag.is_self_closing or html.is_void(tag.name) and not is_foreign => :nothing
     :start(tag) => :opens(tag.name)
     :end(name) => :closes(name)

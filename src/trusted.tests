@@ -30,6 +30,10 @@ test is_whole {
   "<tspan>a</tspan>", :svg                        => true
   "<b>a</b>", :svg                                => false
   "<b>a</b>", :html_in_foreign                    => true
+  "<b/>", :html_in_foreign                        => false
+  "<select/>", :ordinary                          => false
+  "<b>a</b><script>go()</script>", :unknown       => true
+  "<script>a<b</script>", :unknown                => false
   "<title><br></title>", :svg                     => true
   "<title><br></title>", :math                    => false
   "<iframe><br></iframe>", :ordinary              => true

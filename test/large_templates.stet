@@ -90,6 +90,18 @@ fn main() {
     "<svg><g>a</g>".repeat(count),
   )
 
+  for shape in [
+    "<svg><g#><desc><b>",
+    `<noscript><img alt='{x}'></noscript>`,
+    "<svg></p><title>#</title>",
+  ] {
+    text = numbered(shape) + `{x}`
+    check("a run of {shape}", text, havre, text.replace(`{x}`, havre.text))
+  }
+
+  address = "<a href='{" \t&#1;".repeat(count)}"
+  check("a long address", address + `{x}'>`, havre, "{address}Le Havre'>")
+
   nested = "{"<b><0>".repeat(count)}Anne{"</></b>".repeat(count)}"
   check(
     "deep trusted markup",

@@ -303,6 +303,12 @@ test "trusted markup that's a comment by itself can't open a CDATA section in SV
   ]) fails FillError { name: "x", reason: :markup_not_whole }
 }
 
+test "trusted markup may be HTML wherever MathML holds HTML" {
+  text = each(`<math><mtext>{x}`, `<math><annotation-xml encoding="text/html">{x}`)
+  expect filled(Template.html(text), [("x", trusted("<b>a</b>"))])
+    == text.replace(`{x}`, "<b>a</b>")
+}
+
 test "trusted markup only goes into an HTML template's visible text" {
   values: List<(Text, Value)> = [("x", trusted(each("", "Le Havre", "<i>Le Havre</i>")))]
   expect filled(
