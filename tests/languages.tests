@@ -1,9 +1,18 @@
 // The same engine with other languages' rules.
-import elision { Elision, Merge, Piece, Rules }
+import elision { Elision, Merge, Piece, Rules, Template, Value }
 import unicode
+import ../demo/french
 
 fn after(template: Str, value: Str, rules: Rules) -> Text {
   elision.resolve([:fixed(template), :inserted(value)], rules)
+}
+
+fn filled(template: Template, take value: Value, rules: Rules) -> Text {
+  elision.fill(template, Map.of_pairs([("x", value)]), rules)
+}
+
+fn as_html(template: Str, text: Str, rules: Rules) -> Text {
+  filled(Template.html(template), Value { text }, rules)
 }
 
 test "Italian merges a preposition with an elided article" {
@@ -57,17 +66,42 @@ test "a sentence in capitals comes back in capitals, and one in title case doesn
   expect resolved.split_in(ascii_set(" '")).all(word => word[1..] == unicode.lower(word[1..]))
 }
 
-test "Catalan's articles start with a vowel, so they block the preposition's elision" {
-  rules = Rules.new(
+fn catalan(more_blocking: [Text] = []) -> Rules {
+  Rules.new(
     vowels: "aeiouh",
-    elisions: [Elision { word: "de", becomes: "d'" }, Elision { word: "el", becomes: "l'" }],
+    elisions: [
+      Elision { word: "de", becomes: "d'" },
+      Elision { word: "el", becomes: "l'" },
+      Elision { word: "la", becomes: "l'" },
+    ],
     merges: [Merge { first: "de", second: "el", becomes: "del" }],
-    blocks_elision: ["el", "els"],
+    blocks_elision: more_blocking + ["el", "els"],
   )
+}
 
+test "Catalan's articles start with a vowel, so they block the preposition's elision" {
+  rules = catalan()
   expect after("de ", "el pare", rules) == "del pare"
   expect after("de ", "el home", rules) == "de l'home"
   expect after("de ", "Andorra", rules) == "d'Andorra"
+}
+
+test "a Catalan word with l·l isn't taken for the word before its dot" {
+  rules = catalan()
+  expect as_html(`forma de {x}`, "el·lipse", rules) == "forma d'el·lipse"
+  expect as_html(`de el {x}`, "el·lipsoide", rules) == "de l'el·lipsoide"
+  expect as_html(`DE EL {x}`, "EL·LIPSOIDE", rules) == "DE L'EL·LIPSOIDE"
+  expect as_html(`de {x}`, "el pare", rules) == "del pare"
+  expect as_html(`la {x}`, "il·lusió", rules) == "l'il·lusió"
+  expect as_html(`si {x}`, "il·elle", french.rules()) == "s'il·elle"
+}
+
+test "a word with a middle dot or an & can be listed" {
+  expect as_html(`la {x}`, "il·lusió", catalan([each("il·lusió", "il·l*")])) == "la il·lusió"
+
+  rules = Rules.new("aeiouhæœ", french.elisions, french.merges, blocks_elision: ["H&M"])
+  expect as_html(`de {x}`, "H&M", rules) == "de H&amp;M"
+  expect filled(Template.plain_text(`de {x}`), Value { text: "H&M" }, rules) == "de H&M"
 }
 
 test "Portuguese only merges" {
