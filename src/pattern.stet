@@ -19,7 +19,9 @@ pub spec fn Pattern.covers(self, word_key: Str) -> Bool {
 
 spec fn Pattern.covers_as_spelled(self, word_key: Str) -> Bool {
   rest = word_key.strip_prefix(@key) else return false
-  @is_prefix or not (spelling.initial_of(rest) is some(char) and spelling.is_alphanumeric(char))
+  goes_on = spelling.initial_of(rest) is some(char) and spelling.is_alphanumeric(char)
+  cuts_double_l = @key.size > 0 and word_key.bytes[@key.size - 1..].starts_with("l·l")
+  @is_prefix or not (goes_on or cuts_double_l)
 }
 
 pub spec fn Pattern.covers_whole(self, word_key: Str) -> Bool {

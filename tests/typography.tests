@@ -90,6 +90,46 @@ test "an exception matches its word, however either of them is spelled" {
   }
 }
 
+// Whether an entry matches a value, as each of the three lists has it.
+fn matches_in_lists(entry: Str, value: Str) -> List<Bool> {
+  de = Elision { word: "de", becomes: "d'" }
+  [
+    not elides_before(value, Rules.new("aelé", [de], blocks_elision: [entry])),
+    elides_before(value, Rules.new("", [de], allows_elision: [entry])),
+    elides_before(value, Rules.new("", [Elision { ..de, only_before: [entry] }])),
+  ]
+}
+
+fn elides_before(value: Str, rules: Rules) -> Bool {
+  elision.resolve([:fixed("de "), :inserted(value)], rules).starts_with("d'")
+}
+
+test "a word with a middle dot or an & can be listed, and only l·l hides the word before it" {
+  start = each("l", "el", "EL", "a", "le", "e\u{301}", "el·l", "a&l")
+  end = each("l", "la", "La", "a", "al", "é")
+  for (joint, written) in [("·", "·"), ("·", "&middot;"), ("·", "<b>·</b>"), ("&", "&amp;")] {
+    (word, value) = (start + joint + end, start.replace("&", "&amp;") + written + end)
+    for entry in [word, "{word}*", "{start}*"] {
+      expect matches_in_lists(entry, value) == [true; 3]
+    }
+
+    is_double_l = start.last_bytes(1) is "l" | "L" and joint == "·" and end[0] is 'l' | 'L'
+    expect matches_in_lists(start, value) == [not is_double_l; 3]
+    expect matches_in_lists(word, "{value}s") == [false; 3]
+    expect matches_in_lists("{word}*", "{value}s") == [true; 3]
+  }
+}
+
+test "a middle dot or an & has to be between letters, and only in a list" {
+  joint = each("·", "&")
+  for shape in ["#", "#a", "a#", "a#*", "a##a", "a#-a", "a-#a", "a#'", "1#a", "a#1", "a# a"] {
+    expect Rules.new(blocks_elision: [shape.replace("#", joint)]) fails :not_a_word(_)
+  }
+
+  expect Rules.new("a", [Elision { word: "l{joint}l", becomes: "a" }]) fails :not_a_word(_)
+  expect Rules.new("a", [Elision { word: "a", becomes: "l{joint}l" }]) fails :not_a_word(_)
+}
+
 // The quotation marks that Unicode puts in one of these categories.
 fn quotation_marks(categories: [unicode.Category]) -> List<Char> {
   ranges = unicode.property_ranges("Quotation_Mark") else panic("Unicode has this property")
