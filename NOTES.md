@@ -33,6 +33,7 @@
 - A value inside a numbered tag, or inside a tag in a frame's fallback, makes no meeting point either. One in a script or a style sheet isn't inside a tag, so it makes one.
 - A hyphenated word, an address and a hashtag are each one word, and so are letters that a middle dot or ASCII punctuation joins with no space, apart from a quotation mark, an apostrophe or a `>`. So nothing changes in "prends-le", "example.de", "novel·la", "le(s)" or "oui,de".
 - An exception also matches the first part of a compound word, as "haute" does in "Haute-Savoie". A word in `only_before` doesn't match before a hyphen, so it's "cet en-tête" but "s'il/elle".
+- Only U+00B7 is the middle dot of "l·l" and of the lists. A look-alike, such as the bullet in "el•lipse", parts a compound. A digit isn't a letter there, so "1&1" can't be listed.
 - A word that runs on into a `<sup>` or a `<sub>` never changes, so "M<sup>e</sup>" isn't "me". An exception matches it with or without that part, so list "Havre" for "Havre<sup>1</sup>", and "IVe" or "IV" for "IV<sup>e</sup>".
 - A whole word beats a `*` entry of the same length, and a tie between the two lists of exceptions blocks elision.
 - Straight and curly apostrophes match each other, and so do plain and non-breaking hyphens. A new word has the one that its rule was written with.

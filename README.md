@@ -121,6 +121,8 @@ Each argument of `Rules.new` is optional. It fails with a `RuleError` if a rule 
 | `blocks_elision` | Words that nothing elides before. `"haut*"` is any word that starts with "haut" |
 | `allows_elision` | Words that count as starting with a vowel, such as "Yves". If a word is in both lists, the longer entry decides |
 
+A word in `blocks_elision`, `allows_elision` or `only_before` may have a middle dot or an `&` between letters, as in "il·lusió", "il·l*" and "H&M". The dot of "l·l" is part of the spelling, so the entry "el" doesn't match "el·lipse". Any other parts a compound, so "il" matches "il·elle".
+
 Where several elisions or merges fit, the first one listed applies.
 
 **Rules must be trusted,** so don't take them from your program's users. Under rules that elide and merge one word again and again, time is quadratic in the length of the text.

@@ -1,12 +1,33 @@
 // A word in one of the rules' lists: either a whole word, or with a final * the start of one.
+import unicode
 import ./spelling
 
 pub type Pattern { key: Text, is_prefix: Bool }
 
 pub fn parse(text: Str) -> Pattern? {
   stem = text.trim_suffix("*")
-  if not spelling.is_one_word(stem) { return none }
+  if not spelling.is_one_word(without_joints(stem)) { return none }
   Pattern { key: spelling.key_of(stem), is_prefix: text.ends_with("*") }
+}
+
+// Leaves out each middle dot or & that's between letters, as in "il·lusió" and "H&M". An entry may
+// have those, since it's never written into a sentence.
+fn without_joints(word: Str) -> Text {
+  chars = word.char_list()
+  var kept = ""
+  for at, char in chars {
+    is_joint = char is '·' | '&' and is_letter(chars.get(at - 1)) and is_letter(chars.get(at + 1))
+    if not is_joint { kept.push_char(char) }
+  }
+
+  kept
+}
+
+// An accent that's encoded separately is part of its letter.
+fn is_letter(char: Char?) -> Bool {
+  char is some(found)
+    and spelling.is_alphanumeric(found)
+    and unicode.category(found) != :decimal_number
 }
 
 pub spec fn Pattern.is_exactly(self, word_key: Str) -> Bool { @key == word_key and not @is_prefix }
@@ -39,12 +60,15 @@ pub fn Pattern.matches(self, word_key: Str) -> Bool {
   @matches_as_spelled(base + script)
 }
 
-// A whole word also matches the first part of a compound, as "haute" does in "Haute-Savoie".
+// A whole word also matches the first part of a compound, as "haute" does in "Haute-Savoie". The
+// dot of Catalan's "l·l" is part of the spelling, and makes no compound.
 fn Pattern.matches_as_spelled(self, word_key: Str) -> Bool {
   claim result == @covers_as_spelled(word_key)
 
   var rest = word_key.strip_prefix(@key) else return false
-  @is_prefix or not (rest.next_char() is some(char) and spelling.is_alphanumeric(char))
+  if @is_prefix { return true }
+  if @key.ends_with("l") and rest.starts_with("·l") { return false }
+  not (rest.next_char() is some(char) and spelling.is_alphanumeric(char))
 }
 
 // Like `matches`, but "en" doesn't match "en-tête". "il" still matches "il/elle" and "il(s)".
