@@ -66,6 +66,28 @@ test "a sentence in capitals comes back in capitals, and one in title case doesn
   expect resolved.split_in(ascii_set(" '")).all(word => word[1..] == unicode.lower(word[1..]))
 }
 
+fn italian(merges: [Merge] = []) -> Rules {
+  elisions = [Elision { word: "e", becomes: "ed" }, Elision { word: "a", becomes: "ad" }]
+  Rules.new("aeiou", elisions, merges)
+}
+
+test "a one-letter word before an acronym only goes to capitals in a headline" {
+  rules = italian()
+  eni = Value { text: "ENI", mark: each(:ordinary, :protected) }
+  expect filled(Template.html(`E {x} ha risposto.`), eni, rules) == "Ed ENI ha risposto."
+  expect as_html(`A {x} va il premio.`, "AIRC", rules) == "Ad AIRC va il premio."
+  expect as_html(`<h1>VITA E <a href="/o">{x}</a></h1><p>Un libro</p>`, "OPERE", rules)
+    == `<h1>VITA ED <a href="/o">OPERE</a></h1><p>Un libro</p>`
+}
+
+test "a merge goes to capitals whatever is around it, even if its first word elided" {
+  expect as_html(`À {x} et ailleurs`, "LE HAVRE", french.rules()) == "AU HAVRE et ailleurs"
+
+  rules = italian([Merge { first: "ad", second: "il", becomes: "al" }])
+  expect as_html(`A {x} va il premio.`, "IL MULINO", rules) == "AL MULINO va il premio."
+  expect as_html(`A {x} va il premio.`, "Il Mulino", rules) == "Al Mulino va il premio."
+}
+
 fn catalan(more_blocking: [Text] = []) -> Rules {
   Rules.new(
     vowels: "aeiouh",
