@@ -16,7 +16,7 @@
 10. A filled template gives the same text as its pieces would, cut and escaped by hand, apart from the line endings and tabs of rule 14.
 11. A template that was accepted always fills when each name has a plain value.
 12. Nothing elides before a word that I gave a consonant sound.
-13. A sentence in which no value has a sound comes out as it did before there were sounds, apart from rule 14.
+13. A sentence in which no value has a sound comes out as it did before there were sounds, apart from rule 14, words with "l·l", and a lone capital that elides outside a headline.
 14. In plain text, I never lose a line ending or a tab that's in a value or right after one.
 
 ## Other rules
@@ -40,6 +40,7 @@
 - A merged word stands where its first word was, and may then elide or merge again. Tags that held only the second word are kept, empty.
 - A merge puts the word after it at a meeting point. If that word then changes, the words before it are settled against its new spelling, even if they no longer merge.
 - A merged word takes its first word's capitals. After a lone capital, as in "À LE", it's all capitals if the second word was written with several letters, all capitals.
+- Whether a stretch has a lower-case letter goes by the text as it was given. The ordinal signs º and ª don't count, so "1º PREMIO" can be in a headline.
 - Words don't merge across a quotation mark, since "de « Le Monde »" quotes the name as it is.
 - A `</q>` with no `<q>` is still a closing quotation mark, and `<q/>` parts words, as other self-closing tags do.
 - A straight `"` only opens a quotation if a word comes right after it, and a straight `'` never does. Otherwise they're punctuation, so "de le" before 'ami' gives "du 'ami'".

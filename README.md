@@ -125,6 +125,8 @@ A word in `blocks_elision`, `allows_elision` or `only_before` may have a middle 
 
 Where several elisions or merges fit, the first one listed applies.
 
+**A lone capital that elides only goes to all capitals in a headline,** as in Italian's "VITA ED OPERE". The next word has to be several letters, all capitals, and there can be no lower-case letter in the visible text between the nearest breaks on either side, such as `<br>`, a block or a blank line. So it's "Ed ENI ha risposto." That's a guess: "E ENI?" on its own gives "ED ENI?", and a headline with one lower-case letter in it gets "Ed". A merge looks only at its own two words.
+
 **Rules must be trusted,** so don't take them from your program's users. Under rules that elide and merge one word again and again, time is quadratic in the length of the text.
 
 ## What's proved
@@ -172,7 +174,7 @@ When `Rules.new` accepts the rules, it keeps every elision and merge in order, w
 - That sentences with sounds agree with the plain model, and that the sound of a value inside a tag changes nothing, on generated sentences.
 - That words away from a meeting point, and names inside a value, are left alone.
 - That a second pass over the resulting pieces changes nothing, since they have to be read again. So is which pieces come back with their sounds.
-- Spelling out a new word with its capitals, which spaces stay, and which piece gets the new text.
+- Spelling out a new word with its capitals, telling a headline from a sentence, which spaces stay, and which piece gets the new text.
 - The rest of reading the rules, including which ones are refused, `vowels`, `only_before`, `allows_elision` and entries with a `*`. So is comparing words whatever their case, apostrophe or hyphen.
 - That time grows in step with the text, up to 3 MB under the demo's French rules. That takes about half a second and 300 MB. Time can be quadratic under rules where the same word can elide and then merge again and again. Under such rules, a value of 8,000 words took 4 seconds.
 

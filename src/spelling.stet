@@ -56,6 +56,13 @@ pub fn with_capitals_of(form: Str, word: Str, next: Str) -> Text {
   "{unicode.title_char(initial)}{rest}"
 }
 
+pub fn is_lone_capital(word: Str) -> Bool { starts_with_capital(word) and letter_count(word) == 1 }
+
+// `unicode.is_lower` would also count the º of "1º", which a headline keeps.
+pub fn has_lower_case(word: Str) -> Bool {
+  word.chars.any(char => unicode.category(char) == :lowercase_letter)
+}
+
 fn is_all_capitals(word: Str) -> Bool { letter_count(word) > 1 and unicode.upper(word) == word }
 
 fn letter_count(word: Str) -> Int {

@@ -47,6 +47,7 @@ fn main() {
     [Piece.fixed("de "), :inserted("des De ")] + repeated([:inserted("les des De ")]),
     "de De ",
   )
+  check("a long headline", repeated([:fixed("DE "), :inserted("ANNE ")]), "D'ANNE ".repeat(count))
   check("a long word", [Piece.fixed("de ")] + repeated([:inserted("é")]), "d'{"é".repeat(count)}")
   check(
     "many accents",
