@@ -1,7 +1,7 @@
 # Notes
 
 ## Open questions about the spec
-- **Should a vowel sound win over `blocks_elision`?** The ticket says that the word then counts as starting with a vowel "however it's spelled", but rule 3 says that nothing ever elides before a listed word. Rule 3 wins, so "Hollande" with a vowel sound still gives "de Hollande". A name that has to go both ways should be left off the list, and given a consonant sound where it needs one.
+None.
 
 ## Rules that must always hold
 1. Elision is settled before merging: I get "de l'ami", and never "du ami".
@@ -60,6 +60,7 @@
 - Trusted markup isn't whole if it would end a `<title>`, a `<textarea>`, an `<svg>` or a `<math>` that the template put it in. So inside `<svg>` it can't have a tag such as `<b>`. `<script/>` and `<title/>` aren't whole either, since HTML leaves them open. Nor are `<select/>`, `<template/>` and `<noscript/>`, or a `<b/>` in the HTML inside SVG or MathML.
 - In a `<noscript>`, a placeholder in an attribute is refused right after a `<` or a `</` and any letters, since a value could make `</noscript` of them.
 - A sound belongs to the word that has the value's first letter or digit. So a value such as "-" or "…" has no word, and "(Ypres)" with a vowel sound still gives "de (Ypres)".
+- A name that has to go both ways, such as "Hollande", should be left out of `blocks_elision`, and given a consonant sound where it needs one.
 - If a value starts by continuing a word, its sound does nothing, even if more words follow in it.
 - A word keeps its sound when it elides, and a merged word has its first word's sound. So a consonant sound on the "à" of `jusque {à} le port` gives "jusque au port", and one on `beaucoup de {des amis}` still gives "beaucoup d'amis".
 - A fixed piece isn't a value, but if it's given a sound, that works as a value's does.
