@@ -52,7 +52,7 @@ Unused values are ignored. If a value is missing or isn't allowed, `fill` fails 
 - **Both are refused anywhere else:** elsewhere in a tag, in a comment, script, style sheet or frame's fallback, in an attribute that holds code (`on…`, `style`, `srcdoc`), in an `href`, `xlink:href`, `src`, `action` or `formaction` that the template starts with `javascript:`, however it's spelled, or where they could complete a tag or a reference, as in `<{x}>` and `&{x};`. They're also refused in a tag that never ends, and in `<xmp>`, `<plaintext>` and CDATA, where nothing can be escaped.
 - **Both are refused wherever [broken markup](#broken-markup) leaves it unsure** how a browser reads them.
 - **A plain value's `&`, `<` and `>` are escaped,** and in an attribute so are `"` and `'`. Nothing else is, so a browser treats its spaces, line endings and NULs as it does any others.
-- **An address that a value supplies is yours to check.** `<a href="{url}">` takes `javascript:…` like any other value, and nothing is percent-encoded. The same goes for a value in a `data:` address, and in a framework's attributes, such as `@click`: both are accepted, and can run code. So is one in any attribute that isn't named above.
+- **An address that a value supplies is yours to check.** `<a href="{url}">` takes `javascript:…` like any other value, and nothing is percent-encoded. The same goes for a value in a `data:` address, and in a framework's attributes, such as `@click`: both are accepted, and can run code. So is a `javascript:` address in an attribute that isn't named above, such as an `<object>`'s `data`.
 - **Trusted markup only goes into visible text, and must be whole.** It closes, in order, just the elements that it opens, and ends where a placeholder could stand in visible text. Self-closing tags, and those such as `<br>`, need no closing.
 - **The template itself is trusted.** Its own markup comes back as it was written, scripts included.
 
@@ -60,7 +60,7 @@ Unused values are ignored. If a value is missing or isn't allowed, `fill` fails 
 What's open around a `<script>`, `<style>`, `<title>`, `<textarea>`, `<xmp>`, `<plaintext>`, `<iframe>`, `<noembed>`, `<noframes>` or CDATA section decides whether a browser finds tags in it. That's taken to be unsure:
 - For the rest of the template, once SVG or MathML is broken. That's by an end tag that closes nothing in it, as in `<div><svg></div>`, or by HTML where it can't stand, as in `<svg><p>`. An unclosed `<path>` is fine.
 - For the rest of the template, once the HTML inside SVG or MathML isn't closed in order, even where HTML lets you leave out `</li>`. The same goes for a form in a form there, a link in an SVG link, and a table that's misbuilt, is between another's cells, or is in a `<template>` that has rows with no `<table>`.
-- For the rest of the template, after a `<frameset>`, a `<noscript>` in another, or a `<select>`, `<template>` and `<noscript>` that overlap.
+- For the rest of the template, after a `<frameset>`, a `<noscript>` in another, a form's field, a table or a `<template>` in the SVG or MathML of a `<select>`, or a `<select>`, `<template>` and `<noscript>` that overlap.
 - Inside a `<select>`, apart from a script, and inside a `<template>` that starts with `<col>`. CDATA is also unsure in the HTML inside SVG or MathML.
 
 Placeholders are still accepted there, until one of those elements has a `<` before its end tag, or CDATA has a `>` before its `]]>`. **Every placeholder after that is refused,** with the fault `after_broken_markup`. So is every one after a `</noscript>` that's inside an attribute, a comment or one of those elements, since a browser that runs scripts ends the `<noscript>` there.
@@ -138,7 +138,7 @@ Of a template that was accepted (elision.stet, src/template.stet and src/escapin
 - It fills whenever each of its names has a plain value, and never when one has no value. A failure names the first placeholder that can't be filled.
 - Its list of names has just those of its placeholders, each once.
 - Each placeholder becomes one piece, with its value's mark and sound. The template's own pieces have no sound. That `fill` returns what these pieces resolve to is only tested.
-- In HTML, a plain value is written with no `<` or `>`, and in an attribute with no quotes. In plain text, it's never read as any tag but a line break. Finding where a placeholder stands is only tested, so **it isn't proved that a value can't end up in a script or a tag.**
+- In HTML, a plain value is written with no `<` or `>`, and in an attribute with no quotes. In plain text, it's written with none apart from those of the `<br>` that parts words. That each line ending gets one is only tested. Finding where a placeholder stands is only tested, so **it isn't proved that a value can't end up in a script or a tag.**
 - Trusted markup is refused unless it was found to be whole, and to be in an HTML template's visible text.
 
 Of the text that comes back from pieces, with or without sounds (elision.stet and src/rewrite.stet):

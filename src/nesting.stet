@@ -33,7 +33,7 @@ type Element {
 type Dropped = nothing | all_but_scripts | all
 
 // Where the HTML around any SVG or MathML is in its tables. In the last two, a new <table> doesn't
-// nest, and so its tags would close the SVG or MathML.
+// nest, and so its tags would close the SVG or MathML. `pop` relies on their order.
 type TablePlace =
   | new_template  // No tag of a table has come in this <template>.
   | in_flow       // In a cell or a caption, or in no table.
@@ -229,7 +229,8 @@ fn Nesting.pop(edit self) {
   element = @open.pop() else panic("an element is open")
   @counts.get_or_insert((element.name, element.space == :html), 0) -= 1
 
-  // A browser may or may not have acted on a table's tags in a <select> or a <noscript>.
+  // A browser may or may not have acted on a table's tags in a <select> or a <noscript>, so the
+  // less safe place is kept. Those in a <template> change nothing outside it.
   if element.name == "template" or Int(element.outer_table) > Int(@table) {
     @table = element.outer_table
   }
