@@ -126,6 +126,16 @@ test "in plain text, a line ending or a tab parts words if it's in a value or fo
   expect as_text(`Note : {x}`, [("x", "le\nami")]) == "Note : le\nami"
 }
 
+test "in plain text, a <br> that was typed comes back, even beside a line ending or a tab" {
+  expect as_text("de \{x}\n<br>à \{y}", [("x", "Anne<br>\tle"), ("y", "Le Havre")])
+    == "d'Anne<br>\tle\n<br>au Havre"
+}
+
+test "in plain text, a value's line ending parts words even if the value has a vowel sound" {
+  expect filled(Template.plain_text(`de {x}`), [("x", Value { text: "\nYpres", sound: :vowel })])
+    == "de \nYpres"
+}
+
 test "any other line ending is a space, as it is in HTML" {
   expect as_text("près de le\n\{x}", [("x", "étang")]) == "près de l'étang"
   expect as_text("Avis de \{x}\nMerci", [("x", "Anne")]) == "Avis d'Anne\nMerci"
@@ -251,6 +261,17 @@ test "a placeholder is refused where broken markup could make code or a tag of i
   expect Template.html(text) fails TemplateError { position, .. }
 }
 
+test "a refusal after broken markup names its fault" {
+  (text, fault, position): (Text, Fault, Int) = each(
+    (`<div><svg></div><script/>{x}</script>`, :in_code, 26),
+    (`<div><svg></div><xmp>{x}</xmp>`, :in_verbatim_text, 22),
+    (`<div><svg></div><script>a<b</script>{x}`, :after_broken_markup, 37),
+    (`<noscript><a title="</nos{x}>">`, :completes_tag, 26),
+  )
+
+  expect Template.html(text) fails TemplateError { fault, position }
+}
+
 test "words are still fixed in and after SVG, even if something in it isn't closed" {
   text = each(
     `<div><svg><text>de {x}</text></svg></div>`,
@@ -307,6 +328,25 @@ test "trusted markup may be HTML wherever MathML holds HTML" {
   text = each(`<math><mtext>{x}`, `<math><annotation-xml encoding="text/html">{x}`)
   expect filled(Template.html(text), [("x", trusted("<b>a</b>"))])
     == text.replace(`{x}`, "<b>a</b>")
+}
+
+test "after broken markup, trusted markup has to be read alike in and out of SVG" {
+  template = Template.html(`<div><svg></div>de {x}`)
+  expect filled(template, [("x", trusted("<b>Anne</b>"))]) == "<div><svg></div>d'<b>Anne</b>"
+  expect filled(template, [("x", trusted("<script>a<b</script>"))]) fails FillError {
+    name: "x",
+    reason: :markup_not_whole,
+  }
+}
+
+test "an attribute in a <noscript> is filled like any other" {
+  template = Template.html(`<noscript><img alt="{x}"></noscript>`)
+  expect filled(template, [("x", Value { text: `l'"a"` })])
+    == `<noscript><img alt="l&#39;&quot;a&quot;"></noscript>`
+  expect filled(template, [("x", trusted("a"))]) fails FillError {
+    name: "x",
+    reason: :markup_in_attribute,
+  }
 }
 
 test "trusted markup only goes into an HTML template's visible text" {
