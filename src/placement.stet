@@ -3,11 +3,13 @@ import html
 import ./braces { Fault, Located, Part, TemplateError }
 import ./context { Context }
 import ./markup
+import ./survey { Survey, filler }
+import ./unfinished
 
 // Returns the context that each part starts in, or fails at the first that can't stand there.
 pub fn contexts_of(parts: [Located]) -> List<Context> fails TemplateError {
   source = parts.map(located => sample_of(located.part)).join("")
-  survey = context.survey(source)
+  survey = Survey.of(source)
 
   // No tag or reference is open at `checked`, so the search for one needn't go further back.
   var contexts = List<Context>(), start = 0, checked = 0
@@ -35,15 +37,15 @@ pub fn contexts_of(parts: [Located]) -> List<Context> fails TemplateError {
 fn sample_of(part: Part) -> Str {
   match part {
     :fixed(text) | :pronoun(text) | :protected(text) => text
-    :placeholder(_) => context.filler
+    :placeholder(_) => filler
   }
 }
 
 // Says why a placeholder can't stand here, right after the text `before`.
 fn placeholder_fault(here: Context, before: Str) -> Fault? {
   match here {
-    :text(_) | :noscript_attribute if context.ends_in_open_tag(before) => :completes_tag
-    :text(_) | :attribute | :noscript_attribute => if context.ends_in_open_reference(before) {
+    :text(_) | :noscript_attribute if unfinished.ends_in_open_tag(before) => :completes_tag
+    :text(_) | :attribute | :noscript_attribute => if unfinished.ends_in_open_reference(before) {
       :completes_reference
     } else {
       none

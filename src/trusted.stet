@@ -2,20 +2,22 @@
 import html
 import ./context { Enclosure }
 import ./markup
+import ./survey { Survey, filler }
+import ./unfinished
 
 // Whether it closes, in order, just the elements that it opens, and ends where a placeholder could
 // stand. It has to be whole both by itself and in the element that it's going into.
 pub fn is_whole(text: Str, enclosure: Enclosure) -> Bool {
-  not context.ends_in_open_tag(text)
-    and not context.ends_in_open_reference(text)
+  not unfinished.ends_in_open_tag(text)
+    and not unfinished.ends_in_open_reference(text)
     and is_whole_in(text, :ordinary)
     and (enclosure is :ordinary or is_whole_in(text, enclosure))
 }
 
 fn is_whole_in(text: Str, enclosure: Enclosure) -> Bool {
   // The filler is for a </> at the end, which is only found if something follows it.
-  source = enclosure.start_tag + text + context.filler
-  survey = context.survey(source)
+  source = enclosure.start_tag + text + filler
+  survey = Survey.of(source)
   if survey.context_at(source.size) != :text(enclosure) { return false }
 
   // In SVG's HTML, a <b/> that's left open would change how the template's next tags are read.

@@ -1,6 +1,6 @@
 // The context where the source has a |.
 fn at_bar(source: Str) -> Context {
-  survey(source.replace("|", "")).context_at(source.find('|') else panic("there's a bar"))
+  Survey.of(source.replace("|", "")).context_at(source.find('|') else panic("there's a bar"))
 }
 
 test at_bar {
@@ -93,14 +93,4 @@ test "raw text isn't trusted where the tokenizer has lost track of SVG" {
   deep = "<svg>".repeat(2000) + "<desc>"
   expect at_bar("{deep}<script/>|") == :code
   expect at_bar("{deep}<title><b c='|'>") == :unsure
-}
-
-test "a reference is open until something other than its name or its number follows" {
-  expect ends_in_open_reference(each("&", "a &am", "R&D", "&frac1", "&#", "&#x2f"))
-  expect not ends_in_open_reference(each("", "amp", "& ", "&amp;", "&b=", "&é", "&a#"))
-}
-
-test "a tag is open while it could still be an HTML or a numbered one" {
-  expect ends_in_open_tag(each("<", "a </", "</tit", "<12", "<12/", "</12/"))
-  expect not ends_in_open_tag(each("", "< ", "<=", "<3cm", "<é", "<0>", "</>"))
 }
