@@ -8,13 +8,23 @@ import ./context { Context }
 import ./markup
 
 // `open` has every element in SVG or MathML, but elsewhere only <select>, <template> and
-// <noscript>. `counts` says how many of them have each name, and whether they're HTML.
+// <noscript>. The counts say how many of them have each name.
 pub type Nesting {
   open: List<Element> = [],
-  counts: Map<(Text, Bool), Int> = Map(),
+  html_counts: Map<Text, Int> = Map(),
+  foreign_counts: Map<Text, Int> = Map(),
   table: TablePlace = :in_flow,
   is_lost: Bool = false,
 }
+
+// What a browser makes of a start tag. SVG and MathML are foreign.
+pub type TagReading =
+  | html
+  | foreign
+  | unsure  // It may be either, or be ignored.
+
+// What a browser takes <![CDATA[ to start.
+pub type CdataReading = section | comment | unsure
 
 type Space = html | svg | math
 
@@ -48,8 +58,13 @@ fn Nesting.top(self) -> read Element { @open.last() else outside }
 
 fn Element.is_in_foreign(self) -> Bool { @context != :text(:ordinary) }
 
-fn Nesting.is_open(self, name: Str, is_html: Bool) -> Bool {
-  @counts.get((name, is_html)) is some(count) and count > 0
+fn Nesting.has_open_html(self, name: Str) -> Bool { (@html_counts.get(name) else 0) > 0 }
+
+fn Nesting.has_open_foreign(self, name: Str) -> Bool { (@foreign_counts.get(name) else 0) > 0 }
+
+fn Nesting.add_to_count(edit self, element: Element, change: Int) {
+  edit counts = if element.space == :html { @html_counts } else { @foreign_counts }
+  counts.get_or_insert(element.name, 0) += change
 }
 
 pub fn Nesting.depth(self) -> Size { @open.size }
@@ -59,9 +74,7 @@ pub fn Nesting.context(self) -> Context {
   if @is_lost and @top().context is :text(_) { :text(:unknown) } else { @top().context }
 }
 
-// Whether a start tag would make an SVG or MathML element, or none if that isn't sure or the tag
-// may be ignored.
-pub fn Nesting.is_foreign(self, name: Str) -> Bool? {
+pub fn Nesting.tag_reading(self, name: Str) -> TagReading {
   top = @top()
   is_kept = match top.drops {
     :nothing => true
@@ -69,16 +82,16 @@ pub fn Nesting.is_foreign(self, name: Str) -> Bool? {
     :all => false
   }
 
-  if is_kept and not @is_lost { not top.takes_as_html(name) } else { none }
+  if @is_lost or not is_kept { return :unsure }
+  if top.takes_as_html(name) { :html } else { :foreign }
 }
 
-// Whether <![CDATA[ would start a section and not a comment, or none if that isn't sure. Browsers
-// disagree about it in the HTML that SVG or MathML holds.
-pub fn Nesting.has_cdata(self) -> Bool? {
+// Browsers disagree about CDATA in the HTML that SVG or MathML holds.
+pub fn Nesting.cdata_reading(self) -> CdataReading {
   top = @top()
-  if @is_lost { return none }
-  if not top.is_in_foreign() { return false }
-  if top.space == :html or top.holds_html or top.drops != :nothing { none } else { true }
+  if @is_lost { return :unsure }
+  if not top.is_in_foreign() { return :comment }
+  if top.space == :html or top.holds_html or top.drops != :nothing { :unsure } else { :section }
 }
 
 fn Element.takes_as_html(self, child: Str) -> Bool {
@@ -119,7 +132,7 @@ fn Nesting.needs_repair(self, tag: html.Tag) -> Bool {
   top = @top()
 
   // A <noscript> ends at the first </noscript> if scripts are on.
-  if tag.name == "frameset" or tag.name == "noscript" and @is_open("noscript", true) { return true }
+  if tag.name == "frameset" or tag.name == "noscript" and @has_open_html("noscript") { return true }
   if not top.is_in_foreign() { return false }
 
   // A browser that dropped the <svg> would act on these.
@@ -128,13 +141,14 @@ fn Nesting.needs_repair(self, tag: html.Tag) -> Bool {
 
   match tag.name {
     "svg" | "math" => not fits_in_table(top.name, tag.name)
-    "form" if @is_open("form", true) => true
+    "form" if @has_open_html("form") => true
     "table" if @table is :between_cells | :bare_rows => true
 
     // A tag such as <div> may close this element early. Then its end tag would close a foreign one
     // of the same name, and a glyph would be MathML.
-    else =>
-      @is_open(tag.name, false) or is_math_glyph(tag.name) or not fits_in_table(top.name, tag.name)
+    else => @has_open_foreign(tag.name)
+      or is_math_glyph(tag.name)
+      or not fits_in_table(top.name, tag.name)
   }
 }
 
@@ -193,7 +207,7 @@ fn Nesting.push(edit self, tag: html.Tag, space: Space) {
     }
   }
 
-  @counts.increment((tag.name, is_html))
+  @add_to_count(element, 1)
   @open.push(element)
 }
 
@@ -227,7 +241,7 @@ pub fn Nesting.end(edit self, name: Str) {
 
 fn Nesting.pop(edit self) {
   element = @open.pop() else panic("an element is open")
-  @counts.get_or_insert((element.name, element.space == :html), 0) -= 1
+  @add_to_count(element, -1)
 
   // A browser may or may not have acted on a table's tags in a <select> or a <noscript>, so the
   // less safe place is kept. Those in a <template> change nothing outside it.

@@ -4,7 +4,7 @@ import html/scan
 import ./attribute
 import ./context { Context }
 import ./markup
-import ./nesting { Nesting }
+import ./nesting { CdataReading, Nesting, TagReading }
 
 // Stands for a value. It takes up room, and is no part of a reference or the start of a tag.
 pub const filler = "_"
@@ -63,22 +63,35 @@ fn Survey.current(self) -> Context {
 // Whether every browser finds the token at start..end, and the same tags right after it. Only a
 // <noscript>, CDATA and raw text are read by what's open around them.
 fn Survey.is_sure_of(self, token: html.Token, source: Str, start: Size, end: Size) -> Bool {
-  if @noscript_end is some(at) and at < end { return at == start and token is :end(_) }
-
-  if token is :start(tag) and raw_context(tag.name) is not none {
-    if @nesting.is_foreign(tag.name) == tag.foreign { return true }
-
-    // With no < before its end tag, it makes no difference whether the text is raw.
-    size = source[end..].find('<') else return true
-    return tag.name != "plaintext" and scan.is_end_tag(source, end + size, tag.name)
-  }
-
-  // A section ends at ]]>, and a comment at the first >.
   written = source[start..end]
-  @raw is not none
-    or not written.starts_with("<![CDATA[")
-    or @nesting.has_cdata() == (token is :text(_))
-    or written.ends_with("]]>") and written.count(">") == 1
+  match token {
+    _ if @noscript_end is some(at) and at < end => is_noscript_end(token, start, at)
+    :start(tag) if raw_context(tag.name) is not none => @is_sure_of_raw_text(tag, source, end)
+    _ if @raw is none and written.starts_with("<![CDATA[") => @is_sure_of_cdata(token, written)
+    else => true
+  }
+}
+
+// A browser that runs scripts ends a <noscript> at `noscript_end`, whatever comes before. Others
+// only end it there too if the token that reaches that byte is an end tag which starts at it.
+fn is_noscript_end(token: html.Token, start: Size, noscript_end: Size) -> Bool {
+  token is :end(_) and start == noscript_end
+}
+
+// A tag such as <script> or <title>, which ends at `end`, starts raw text only if it's HTML.
+fn Survey.is_sure_of_raw_text(self, tag: html.Tag, source: Str, end: Size) -> Bool {
+  tokenized: TagReading = if tag.foreign { :foreign } else { :html }
+  if @nesting.tag_reading(tag.name) == tokenized { return true }
+
+  // With no < before its end tag, it makes no difference whether the text is raw.
+  size = source[end..].find('<') else return true
+  tag.name != "plaintext" and scan.is_end_tag(source, end + size, tag.name)
+}
+
+// A section ends at ]]>, and a comment at the first >, which may be the same place.
+fn Survey.is_sure_of_cdata(self, token: html.Token, written: Str) -> Bool {
+  tokenized: CdataReading = if token is :text(_) { :section } else { :comment }
+  @nesting.cdata_reading() == tokenized or written.ends_with("]]>") and written.count(">") == 1
 }
 
 // The context in an HTML element whose text is raw, so that only its own end tag is a tag.
@@ -96,7 +109,7 @@ fn Survey.add_token(edit self, token: html.Token, source: Str, start: Size, end:
     :start(tag) => {
       @add(start + 1, :tag)
       if @current() is :text(_) { @add_attributes(tag, source[..end], start) }
-      if @nesting.is_foreign(tag.name) != true {
+      if @nesting.tag_reading(tag.name) is :html | :unsure {
         @raw = raw_context(tag.name)
         if tag.name == "noscript" and @noscript_end is none {
           @noscript_end = scan.raw_text_end(source, end, tag.name)
