@@ -97,15 +97,18 @@ fn is_object(tag_name: Str) -> Bool {
   tag_name is "img" | "input" | "svg" | "math" | "canvas" | "video" | "audio" | "embed" | "object"
 }
 
-// Adds the tag or the comment that the tokenizer found in from..end, and returns where it starts.
-// That's after any </>, which the tokenizer skips.
-fn Reader.add_tag(edit self, source: Str, from: Size, end: Size) -> Size {
+// Where the token that the tokenizer found in from..end really starts. That's after any </>, which
+// the tokenizer skips.
+pub fn token_start(source: Str, from: Size, end: Size) -> Size {
   var start = from
-  while source[start..end].starts_with("</>") {
-    @tags.push(Tag { start, end: start + 3 })
-    start += 3
-  }
+  while source[start..end].starts_with("</>") { start += "</>".size }
+  start
+}
 
+// Adds the tag or the comment in from..end, and each </> before it, and returns where it starts.
+fn Reader.add_tag(edit self, source: Str, from: Size, end: Size) -> Size {
+  start = token_start(source, from, end)
+  for at in from..start by "</>".size { @tags.push(Tag { start: at, end: at + "</>".size }) }
   @tags.push(Tag { start, end })
   start
 }

@@ -27,7 +27,7 @@ pub fn Survey.of(text: Str) -> Survey {
   var found = Survey { regions: [Region { start: 0, context: :text(:ordinary) }] }
   var tokens = html.tokenizer(source), start = tokens.position
   while tokens.next() is some(token) {
-    start = token_start(source, start, tokens.position)
+    start = markup.token_start(source, start, tokens.position)
     if not found.is_sure_of(token, source, start, tokens.position) {
       found.add(start + 1, :unsure)
       return found
@@ -37,19 +37,15 @@ pub fn Survey.of(text: Str) -> Survey {
     start = tokens.position
   }
 
-  if start < source.size { found.add(token_start(source, start, source.size) + 1, :tag) }
+  if start < source.size {
+    found.add(markup.token_start(source, start, source.size) + 1, :tag)
+  }
+
   found
 }
 
 pub fn Survey.context_at(self, offset: Size) -> Context {
   @regions[@regions.partition_point(region => region.start <= offset) - 1].context
-}
-
-// The tokenizer skips </>, so that comes at the start of whatever follows it.
-fn token_start(source: Str, from: Size, end: Size) -> Size {
-  var start = from
-  while source[start..end].starts_with("</>") { start += 3 }
-  start
 }
 
 fn Survey.add(edit self, start: Size, context: Context) { @regions.push(Region { start, context }) }
