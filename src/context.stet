@@ -12,14 +12,12 @@ pub type Context =
   | verbatim      // Visible text in which references aren't understood.
   | unsure        // Browsers may not find the same tags as the tokenizer, from here on.
 
-// An element that changes how the markup in it is read. SVG and MathML are foreign. After broken
-// markup, it may be unknown whether they're still open.
-pub table Enclosure | start_tag: Str | depth: Int {
-  ordinary          | ""             | 0
-  title             | "<title>"      | 0
-  textarea          | "<textarea>"   | 0
-  svg               | "<svg>"        | 1
-  math              | "<math>"       | 1
-  html_in_foreign   | "<svg><desc>"  | 2
-  unknown           | "<svg></div>"  | 1
-}
+// The element around some visible text, if it changes how markup there is read.
+pub type Enclosure =
+  | ordinary
+  | title
+  | textarea
+  | svg
+  | math
+  | html_in_foreign  // The HTML that SVG or MathML holds, as in a <desc> or an <mtext>.
+  | unknown          // After broken markup, SVG or MathML may or may not still be open.

@@ -14,18 +14,36 @@ pub fn is_whole(text: Str, enclosure: Enclosure) -> Bool {
     and (enclosure is :ordinary or is_whole_in(text, enclosure))
 }
 
+// A template only remembers a placeholder's enclosure, and not the markup before it. So a value is
+// tried after a stand-in, which is some short markup that ends in the same enclosure.
+table stand_in_for(enclosure: Enclosure) -> Str {
+  :ordinary        => ""
+  :title           => "<title>"
+  :textarea        => "<textarea>"
+  :svg             => "<svg>"
+  :math            => "<math>"
+  :html_in_foreign => "<svg><desc>"
+  :unknown         => "<svg></div>"  // The </div> closes the <svg> only if a <div> is open.
+}
+
+// How many elements the nesting has open after each enclosure's stand-in.
+const stand_in_depths =
+  Enclosure.all.map(enclosure => Survey.of(stand_in_for(enclosure)).nesting.depth())
+
 fn is_whole_in(text: Str, enclosure: Enclosure) -> Bool {
+  stand_in = stand_in_for(enclosure)
+
   // The filler is for a </> at the end, which is only found if something follows it.
-  source = enclosure.start_tag + text + filler
+  source = stand_in + text + filler
   survey = Survey.of(source)
   if survey.context_at(source.size) != :text(enclosure) { return false }
 
   // In SVG's HTML, a <b/> that's left open would change how the template's next tags are read.
-  if survey.nesting.depth() != enclosure.depth { return false }
+  if survey.nesting.depth() != stand_in_depths[Int(enclosure)] { return false }
 
   var open = List<Text>()
   for tag in markup.read(source).tags {
-    if tag.start < enclosure.start_tag.size { continue }
+    if tag.start < stand_in.size { continue }
     is_foreign = survey.context_at(tag.start) is :text(:svg | :math) | :foreign_code
     match effect_of(source[tag.start..tag.end], is_foreign) {
       :opens(name) => open.push(name)

@@ -41,3 +41,9 @@ test is_whole {
   "<link>", :svg                                  => false
   "<![CDATA[ >", :svg                             => false
 }
+
+test "each stand-in ends in its own enclosure" {
+  enclosure = each(Enclosure.all)
+  stand_in = stand_in_for(enclosure)
+  expect Survey.of(stand_in).context_at(stand_in.size) == :text(enclosure)
+}
