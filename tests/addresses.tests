@@ -3,7 +3,7 @@
 import elision { Template, TemplateError }
 import random
 import unicode
-import ./hostile { pick }
+import ./generators { pick }
 
 const address_names: List<Text> = ["href", "xlink:href", "src", "action", "formaction"]
 const other_names: List<Text> = ["title", "alt", "data-href", "hreflang"]

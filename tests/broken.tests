@@ -3,7 +3,7 @@
 import elision { Rules, Template, Value }
 import random
 import ./browser
-import ./hostile { pick }
+import ./generators { pick }
 
 type Content = flow | phrase | svg | math
 

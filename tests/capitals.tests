@@ -2,7 +2,7 @@
 // become.
 import elision { Elision, Rules, Template, Value }
 import random
-import ./hostile { pick }
+import ./generators { pick }
 
 // None of these shows a lower-case letter, and none is a break.
 const in_capitals: List<Text> = [

@@ -4,7 +4,7 @@ import elision { Mark, Piece, Rules, SoundedPiece, Template, Value }
 import html
 import random
 import ../demo/french
-import ./hostile { any_sound, pick }
+import ./generators { any_sound, pick }
 
 const words: List<Text> = [
   "de ",

@@ -1,33 +1,14 @@
 // Checks the rules that must always hold on jumbles of words and broken markup, cut into pieces
 // anywhere, and under rules that no real language has.
-import elision { Elision, Merge, Piece, Rules, Sound, SoundedPiece }
+import elision { Elision, Merge, Piece, Rules, SoundedPiece }
 import html
 import random
 import unicode
 import ../demo/french
 import ../src/markup
 import ./changes { Language, french_language }
-
-const words: List<Text> = [
-  "de", "De", "à", "À", "le", "LE", "Le", "les", "des", "lequel", "ce", "que", "ami", "Été",
-  "hibou", "l'", "a", "b", "&agrave;", "l&#101;",
-]
-
-const spaces: List<Text> = [
-  " ",
-  " ",
-  " ",
-  " ",
-  " ",
-  " ",
-  " ",
-  "",
-  "\n",
-  "&nbsp;",
-  "\u{a0}",
-  " \n ",
-  "\r",
-]
+import ./generators { jumble, pick, with_any_sounds }
+import ./helpers { joined }
 
 const any_clutter: List<Text> = [
   "<b>",
@@ -73,34 +54,6 @@ const any_clutter: List<Text> = [
   "\u{301}",
 ]
 
-pub fn pick(edit rng: random.Rng, choices: [Text]) -> Text { choices[rng.below(choices.size)] }
-
-pub fn jumble(edit rng: random.Rng, clutter: [Text]) -> List<Piece> {
-  var pieces = List<Piece>(), text = ""
-  for _ in 0..rng.below(9) {
-    for choices in [words, clutter, spaces, clutter] {
-      if choices == clutter and rng.below(5) > 0 { continue }
-      for char in pick(edit rng, choices).chars {
-        text.push_char(char)
-        if rng.below(30) == 0 { pieces.push(marked(edit rng, replace(edit text, ""))) }
-      }
-
-      if rng.below(4) == 0 { pieces.push(marked(edit rng, replace(edit text, ""))) }
-    }
-  }
-
-  pieces + [marked(edit rng, text)]
-}
-
-fn marked(edit rng: random.Rng, take text: Text) -> Piece {
-  match rng.below(10) {
-    0 => :pronoun(text)
-    1 => :protected(text)
-    2..=5 => :inserted(text)
-    else => :fixed(text)
-  }
-}
-
 // One rule's result is often another's input here.
 fn tangled_language(edit rng: random.Rng) -> Language {
   full: List<Text> = ["de", "à", "le", "a", "b"]
@@ -128,8 +81,6 @@ fn tangled_language(edit rng: random.Rng) -> Language {
 
   Language { elisions, merges }
 }
-
-pub fn joined(pieces: [Piece]) -> Text { pieces.map(piece => piece.text()).join("") }
 
 // All that a reader doesn't see, in order and as it's written: each tag and comment that a browser
 // would find, the code in scripts and style sheets, numbered tags, and invisible characters.
@@ -235,15 +186,6 @@ test "only small words change, marks are respected, and a second pass changes no
 
 test "the same holds for any pieces at all" (pieces: List<Piece>) {
   _ = expect_rules_hold(pieces, french.rules(), french_language)
-}
-
-pub fn any_sound(edit rng: random.Rng) -> Sound? {
-  sounds: List<Sound?> = [none, :vowel, :consonant]
-  sounds[rng.below(3)]
-}
-
-pub fn with_any_sounds(edit rng: random.Rng, pieces: [Piece]) -> List<SoundedPiece> {
-  pieces.map(piece => SoundedPiece { piece, sound: any_sound(edit rng) })
 }
 
 test "the same holds when pieces have sounds" (seed: u32) {

@@ -2,7 +2,8 @@
 import elision { Piece, SoundedPiece }
 import random
 import ../demo/french
-import ./hostile { any_sound, joined, jumble, pick, with_any_sounds }
+import ./generators { any_sound, jumble, pick, with_any_sounds }
+import ./helpers { joined }
 
 // Each is one whole tag or comment.
 const tags: List<Text> = [
