@@ -2,8 +2,9 @@
 // browser what became of the values.
 import elision { Rules, Template, Value }
 import random
-import ./browser
+import ./browser { Browser }
 import ./generators { pick }
+import ./helpers { filled }
 
 type Content = flow | phrase | svg | math
 
@@ -123,8 +124,8 @@ fn broken(edit rng: random.Rng) -> Text {
   items.join("")
 }
 
-fn filled(template: Template, text: Str) -> Text {
-  elision.fill(template, Map.of_pairs([("x", Value { text })]), Rules.new())
+fn structure_with(text: Str, template: Template, reader: Browser) -> List<Text> {
+  reader.structure_of(filled(template, [("x", Value { text })], Rules.new()))
 }
 
 test "no browser finds a plain value in a tag or a script, however broken the template" (
@@ -135,9 +136,9 @@ test "no browser finds a plain value in a tag or a script, however broken the te
     template = Template.html(broken(edit rng)) catch _ { continue }
     accepted += 1
     each_browser = browser.browsers()[rng.below(8)]
-    expected = each_browser.structure_of(filled(template, "a"))
+    expected = structure_with("a", template, each_browser)
     for text in [" onerror=go() ", "/noscript "] {
-      expect each_browser.structure_of(filled(template, text)) == expected
+      expect structure_with(text, template, each_browser) == expected
     }
   }
 

@@ -2,17 +2,10 @@
 import elision { Elision, Merge, Piece, Rules, Template, Value }
 import unicode
 import ../demo/french
+import ./helpers { filled, with_x }
 
 fn after(template: Str, value: Str, rules: Rules) -> Text {
   elision.resolve([:fixed(template), :inserted(value)], rules)
-}
-
-fn filled(template: Template, take value: Value, rules: Rules) -> Text {
-  elision.fill(template, Map.of_pairs([("x", value)]), rules)
-}
-
-fn as_html(template: Str, text: Str, rules: Rules) -> Text {
-  filled(Template.html(template), Value { text }, rules)
 }
 
 test "Italian merges a preposition with an elided article" {
@@ -74,18 +67,18 @@ fn italian(merges: [Merge] = []) -> Rules {
 test "a one-letter word before an acronym only goes to capitals in a headline" {
   rules = italian()
   eni = Value { text: "ENI", mark: each(:ordinary, :protected) }
-  expect filled(Template.html(`E {x} ha risposto.`), eni, rules) == "Ed ENI ha risposto."
-  expect as_html(`A {x} va il premio.`, "AIRC", rules) == "Ad AIRC va il premio."
-  expect as_html(`<h1>VITA E <a href="/o">{x}</a></h1><p>Un libro</p>`, "OPERE", rules)
+  expect filled(Template.html(`E {x} ha risposto.`), [("x", eni)], rules) == "Ed ENI ha risposto."
+  expect with_x(`A {x} va il premio.`, "AIRC", rules) == "Ad AIRC va il premio."
+  expect with_x(`<h1>VITA E <a href="/o">{x}</a></h1><p>Un libro</p>`, "OPERE", rules)
     == `<h1>VITA ED <a href="/o">OPERE</a></h1><p>Un libro</p>`
 }
 
 test "a merge goes to capitals whatever is around it, even if its first word elided" {
-  expect as_html(`À {x} et ailleurs`, "LE HAVRE", french.rules()) == "AU HAVRE et ailleurs"
+  expect with_x(`À {x} et ailleurs`, "LE HAVRE") == "AU HAVRE et ailleurs"
 
   rules = italian([Merge { first: "ad", second: "il", becomes: "al" }])
-  expect as_html(`A {x} va il premio.`, "IL MULINO", rules) == "AL MULINO va il premio."
-  expect as_html(`A {x} va il premio.`, "Il Mulino", rules) == "Al Mulino va il premio."
+  expect with_x(`A {x} va il premio.`, "IL MULINO", rules) == "AL MULINO va il premio."
+  expect with_x(`A {x} va il premio.`, "Il Mulino", rules) == "Al Mulino va il premio."
 }
 
 fn catalan(more_blocking: [Text] = []) -> Rules {
@@ -110,20 +103,20 @@ test "Catalan's articles start with a vowel, so they block the preposition's eli
 
 test "a Catalan word with l·l isn't taken for the word before its dot" {
   rules = catalan()
-  expect as_html(`forma de {x}`, "el·lipse", rules) == "forma d'el·lipse"
-  expect as_html(`de el {x}`, "el·lipsoide", rules) == "de l'el·lipsoide"
-  expect as_html(`DE EL {x}`, "EL·LIPSOIDE", rules) == "DE L'EL·LIPSOIDE"
-  expect as_html(`de {x}`, "el pare", rules) == "del pare"
-  expect as_html(`la {x}`, "il·lusió", rules) == "l'il·lusió"
-  expect as_html(`si {x}`, "il·elle", french.rules()) == "s'il·elle"
+  expect with_x(`forma de {x}`, "el·lipse", rules) == "forma d'el·lipse"
+  expect with_x(`de el {x}`, "el·lipsoide", rules) == "de l'el·lipsoide"
+  expect with_x(`DE EL {x}`, "EL·LIPSOIDE", rules) == "DE L'EL·LIPSOIDE"
+  expect with_x(`de {x}`, "el pare", rules) == "del pare"
+  expect with_x(`la {x}`, "il·lusió", rules) == "l'il·lusió"
+  expect with_x(`si {x}`, "il·elle") == "s'il·elle"
 }
 
 test "a word with a middle dot or an & can be listed" {
-  expect as_html(`la {x}`, "il·lusió", catalan([each("il·lusió", "il·l*")])) == "la il·lusió"
+  expect with_x(`la {x}`, "il·lusió", catalan([each("il·lusió", "il·l*")])) == "la il·lusió"
 
   rules = Rules.new("aeiouhæœ", french.elisions, french.merges, blocks_elision: ["H&M"])
-  expect as_html(`de {x}`, "H&M", rules) == "de H&amp;M"
-  expect filled(Template.plain_text(`de {x}`), Value { text: "H&M" }, rules) == "de H&M"
+  expect with_x(`de {x}`, "H&M", rules) == "de H&amp;M"
+  expect filled(Template.plain_text(`de {x}`), [("x", Value { text: "H&M" })], rules) == "de H&M"
 }
 
 test "Portuguese only merges" {

@@ -1,29 +1,7 @@
-// Says how values sound, as a user would.
+// Says how values sound, as a user would. In a text, [ and ] go around an inserted piece.
 import elision { Mark, Piece, Sound, SoundedPiece, Template, Value }
 import ../demo/french
-
-// Resolves the pieces, and expects that neither kind of second pass changes the result.
-fn resolved(pieces: [SoundedPiece]) -> Text {
-  rules = french.rules()
-  once = elision.resolve_sounded_pieces(pieces, rules)
-  expect elision.resolve_sounded_pieces(once, rules) == once
-
-  text = elision.resolve_sounded(pieces, rules)
-  expect elision.resolve([:fixed(text)], rules) == text
-  text
-}
-
-// In these sentences, [ and ] go around an inserted piece, which has the sound.
-fn pieces_of(text: Str, sound: Sound?) -> List<SoundedPiece> {
-  parts = text.split_in(ascii_set("[]"))
-  List.filled_by(parts.size, at => if at % 2 == 0 {
-    SoundedPiece { piece: :fixed(parts[at]) }
-  } else {
-    SoundedPiece { piece: :inserted(parts[at]), sound }
-  })
-}
-
-fn said(text: Str, sound: Sound?) -> Text { resolved(pieces_of(text, sound)) }
+import ./helpers { checked_pass, filled, joined, pieces_of, said, with_x }
 
 test "a sound decides in place of the spelling" {
   expect said("Avis de [Harry]", none) == "Avis d'Harry"
@@ -35,8 +13,8 @@ test "a sound decides in place of the spelling" {
 test "a sound goes with any kind of piece" {
   de = SoundedPiece { piece: :fixed("de ") }
   piece: Piece = each(:pronoun("<b>y</b>"), :protected("<b>y</b>"), :fixed("<b>y</b>"))
-  expect resolved([de, SoundedPiece { piece, sound: :consonant }]) == "de <b>y</b>"
-  expect resolved([de, SoundedPiece { piece, sound: :vowel }]) == "d'<b>y</b>"
+  expect joined(checked_pass([de, SoundedPiece { piece, sound: :consonant }])) == "de <b>y</b>"
+  expect joined(checked_pass([de, SoundedPiece { piece, sound: :vowel }])) == "d'<b>y</b>"
 }
 
 test "a sound is found past spaces, markup and opening quotation marks" {
@@ -97,18 +75,9 @@ test "a second pass doesn't give a sound to the value's next word" {
   expect said("de d[es Ypres]", :vowel) == "de Ypres"
 }
 
-fn filled(template: Str, values: [(Text, Value)]) -> Text {
-  elision.fill(Template.html(template), Map.of_pairs(values), french.rules())
-}
-
-// Fills a template's {x} with an ordinary, plain value.
-fn with_x(template: Str, text: Str, sound: Sound?) -> Text {
-  filled(template, [("x", Value { text, sound })])
-}
-
 fn notice(text: Str, sound: Sound?) -> Text {
   template = each(Template.html(`Avis de {x}`), Template.plain_text(`Avis de {x}`))
-  elision.fill(template, Map.of_pairs([("x", Value { text, sound })]), french.rules())
+  filled(template, [("x", Value { text, sound })])
 }
 
 test "a value has its sound in either kind of template" {
@@ -123,54 +92,57 @@ test "a value has its sound in either kind of template" {
 }
 
 test "a sound goes with any value, and reaches across markup" {
-  expect with_x(`plus de <b>{x}</b>`, "1 an", :vowel) == "plus d'<b>1 an</b>"
+  expect with_x(`plus de <b>{x}</b>`, "1 an", sound: :vowel) == "plus d'<b>1 an</b>"
 
   mark = each(Mark.all)
   title = Value { text: "One Piece", mark, sound: :consonant }
-  expect filled(`Fin de « {x} »`, [("x", title)]) == "Fin de « One Piece »"
+  expect filled(Template.html(`Fin de « {x} »`), [("x", title)]) == "Fin de « One Piece »"
 
   place = Value { text: "<i>Ypres</i>", mark, is_trusted_markup: true, sound: :vowel }
-  expect filled(`près de {x}`, [("x", place)]) == "près d'<i>Ypres</i>"
+  expect filled(Template.html(`près de {x}`), [("x", place)]) == "près d'<i>Ypres</i>"
 }
 
 test "a value has its sound wherever it's used" {
   template = `Ce {x}, le prix de le {x}`
-  expect with_x(template, "hall", :consonant) == "Ce hall, le prix du hall"
-  expect with_x(template, "ytterbium", :vowel) == "Cet ytterbium, le prix de l'ytterbium"
+  expect with_x(template, "hall", sound: :consonant) == "Ce hall, le prix du hall"
+  expect with_x(template, "ytterbium", sound: :vowel) == "Cet ytterbium, le prix de l'ytterbium"
 }
 
 test "a sound says nothing of the same word elsewhere" {
   (a, b) = (Value { text: "Hugo", sound: :consonant }, Value { text: "Hugo" })
-  expect filled(`Photo de {a} et de {b}`, [("a", a), ("b", b)]) == "Photo de Hugo et d'Hugo"
+  expect filled(Template.html(`Photo de {a} et de {b}`), [("a", a), ("b", b)])
+    == "Photo de Hugo et d'Hugo"
 }
 
 test "a sound says nothing of the value's later words" {
-  expect with_x(`près de {x}`, "Le Havre", :consonant) == "près du Havre"
-  expect with_x(`près de {x}`, "le étang", :consonant) == "près de l'étang"
+  expect with_x(`près de {x}`, "Le Havre", sound: :consonant) == "près du Havre"
+  expect with_x(`près de {x}`, "le étang", sound: :consonant) == "près de l'étang"
 }
 
 test "a sound doesn't widen a rule for certain words, or join words that are parted" {
-  expect with_x(`que {x}`, "Yvon", :vowel) == "qu'Yvon"
-  expect with_x(`si {x}`, "Yvon", :vowel) == "si Yvon"
-  expect with_x(`de<br>{x}`, "Yvon", :vowel) == "de<br>Yvon"
-  expect with_x(`si {x}`, "Il Divo", :consonant) == "si Il Divo"
+  expect with_x(`que {x}`, "Yvon", sound: :vowel) == "qu'Yvon"
+  expect with_x(`si {x}`, "Yvon", sound: :vowel) == "si Yvon"
+  expect with_x(`de<br>{x}`, "Yvon", sound: :vowel) == "de<br>Yvon"
+  expect with_x(`si {x}`, "Il Divo", sound: :consonant) == "si Il Divo"
 }
 
 test "a sound does nothing if its value is empty, continues a word or is inside a tag" {
-  expect with_x(`de {x}Anne`, "", :consonant) == "d'Anne"
+  expect with_x(`de {x}Anne`, "", sound: :consonant) == "d'Anne"
 
   hippie = Value { text: "hippie", sound: :consonant }
-  expect filled(`{a} ex-{x}`, [("a", Value { text: "le" }), ("x", hippie)]) == "l'ex-hippie"
+  expect filled(Template.html(`{a} ex-{x}`), [("a", Value { text: "le" }), ("x", hippie)])
+    == "l'ex-hippie"
 
   values: List<(Text, Value)> = [
     ("n", Value { text: "Plan" }),
     ("lieu", Value { text: "Paris" }),
     ("x", Value { text: "1", sound: :vowel }),
   ]
-  expect filled(`{n} de <a title="{x}">{lieu}</a>`, values) == `Plan de <a title="1">Paris</a>`
+  expect filled(Template.html(`{n} de <a title="{x}">{lieu}</a>`), values)
+    == `Plan de <a title="1">Paris</a>`
 }
 
 test "a template's marked words don't take the sound of a value beside them" {
-  expect with_x(`de {x}{protected:Antigone}`, "", :consonant) == "d'Antigone"
-  expect with_x(`de {pronoun:le} {x}`, "héler", :consonant) == "de le héler"
+  expect with_x(`de {x}{protected:Antigone}`, "", sound: :consonant) == "d'Antigone"
+  expect with_x(`de {pronoun:le} {x}`, "héler", sound: :consonant) == "de le héler"
 }

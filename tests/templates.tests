@@ -1,10 +1,6 @@
 // Reads and fills templates as a user would.
 import elision { Fault, FillError, Template, TemplateError, Value }
-import ../demo/french
-
-fn filled(template: Template, values: [(Text, Value)]) -> Text {
-  elision.fill(template, Map.of_pairs(values), french.rules())
-}
+import ./helpers { filled, trusted }
 
 fn ordinary(values: [(Text, Text)]) -> List<(Text, Value)> {
   values.map(((name, text)) => (name, Value { text }))
@@ -288,8 +284,6 @@ test "the first fault is given, whether it's a brace or a place" {
   expect Template.html(`} <a href={u}>`) fails TemplateError { fault: :stray_brace, position: 1 }
   expect Template.html(`<a b="{x} {">`) fails TemplateError { fault: :unclosed_brace, position: 11 }
 }
-
-fn trusted(text: Str) -> Value { Value { text, is_trusted_markup: true } }
 
 test "trusted markup goes in unescaped, with any mark" {
   template = Template.html(`près de {x}`)

@@ -3,7 +3,7 @@
 import elision { Elision, Rules }
 import unicode
 import ../demo/french
-import ./french as examples { filled }
+import ./helpers { said }
 
 const small_words: List<Text> =
   french.elisions.map(rule => rule.word) + ["à", "les", "des", "lequel"]
@@ -29,9 +29,9 @@ test "a word or an address stays whole, whatever symbols are inside it" {
 
 test "a small word still changes after a symbol that isn't inside a word" {
   start = each("(", "*", "a (", "a, ", "a – ", "a–", "a—", "a…", "a→", "a«", "a<br>(")
-  expect filled("{start}de [Anne]") == "{start}d'Anne"
+  expect said("{start}de [Anne]") == "{start}d'Anne"
   end = each("?", ".", ")", ", a", "?) a", "—a", "?<br>a")
-  expect filled("à [lequel]{end}") == "auquel{end}"
+  expect said("à [lequel]{end}") == "auquel{end}"
 }
 
 // Each way to cut a word in two.
@@ -59,16 +59,16 @@ test "a word whose end is raised or lowered is an abbreviation, and not a small 
   tag = each("sup", "sub")
   for (start, end) in small_words.flat_map(word => halves(word)) {
     written = "{start}<{tag}>{end}</{tag}>"
-    expect filled("à [{written}] il") == "à {written} il"
-    expect filled("{written} [le chat]") == "{written} le chat"
+    expect said("à [{written}] il") == "à {written} il"
+    expect said("{written} [le chat]") == "{written} le chat"
   }
 }
 
 test "small words still change inside a superscript, and before a word that has one" {
-  expect filled("<sup>de [le ami]</sup>") == "<sup>de l'ami</sup>"
-  expect filled("de <sup>[le chat]</sup>") == "du <sup>chat</sup>"
-  expect filled("d<sup></sup>e [Anne]<sup>1</sup>") == "d'<sup></sup>Anne<sup>1</sup>"
-  expect filled("si [il]<sup>1</sup>") == "s'il<sup>1</sup>"
+  expect said("<sup>de [le ami]</sup>") == "<sup>de l'ami</sup>"
+  expect said("de <sup>[le chat]</sup>") == "du <sup>chat</sup>"
+  expect said("d<sup></sup>e [Anne]<sup>1</sup>") == "d'<sup></sup>Anne<sup>1</sup>"
+  expect said("si [il]<sup>1</sup>") == "s'il<sup>1</sup>"
 }
 
 // The same word in each case, with each encoding of its accents and each kind of hyphen.
@@ -146,19 +146,19 @@ fn quotation_marks(categories: [unicode.Category]) -> List<Char> {
 
 test "elision reaches past each of Unicode's opening quotation marks, and merging past none" {
   mark = each(quotation_marks([:initial_punctuation, :open_punctuation]))
-  expect filled("de {mark}[Antigone]") == "d'{mark}Antigone"
-  expect filled("de [le {mark}ami]") == "de l'{mark}ami"
-  expect filled("de {mark}[Le Monde]") == "de {mark}Le Monde"
+  expect said("de {mark}[Antigone]") == "d'{mark}Antigone"
+  expect said("de [le {mark}ami]") == "de l'{mark}ami"
+  expect said("de {mark}[Le Monde]") == "de {mark}Le Monde"
 }
 
 test "nothing elides past any of Unicode's closing quotation marks" {
   mark = each(quotation_marks([:final_punctuation, :close_punctuation]))
-  expect filled("de{mark} [Anne]") == "de{mark} Anne"
+  expect said("de{mark} [Anne]") == "de{mark} Anne"
 }
 
 test "a single mark after a letter is part of a name, and opens no quotation" {
   mark = each("‘", "‛")
-  expect filled("de [Sa{mark}id]") == "de Sa{mark}id"
+  expect said("de [Sa{mark}id]") == "de Sa{mark}id"
 }
 
 // Unicode's line endings, from its rules for breaking lines, apart from the paragraph separator.
@@ -166,12 +166,12 @@ const line_endings: List<Text> = ["\n", "\r", "\r\n", "\u{b}", "\u{c}", "\u{85}"
 
 test "one line ending of any kind is a space, and two are a blank line" {
   (first, second) = (each(line_endings), each(line_endings))
-  expect filled("de{first}[Anne]") == "d'Anne"
-  expect filled("de{first}[le chat]") == "du{first}chat"
+  expect said("de{first}[Anne]") == "d'Anne"
+  expect said("de{first}[le chat]") == "du{first}chat"
 
   blank = each(first + first, "{first} {second}", "\u{2029}")
-  expect filled("de{blank}[Anne]") == "de{blank}Anne"
-  expect filled("de{blank}[le chat]") == "de{blank}le chat"
+  expect said("de{blank}[Anne]") == "de{blank}Anne"
+  expect said("de{blank}[le chat]") == "de{blank}le chat"
 }
 
 // Those whose content HTML reads in a special way, and that don't show it as it's written.
@@ -191,7 +191,7 @@ test "attributes and comments stay as they are inside any element" {
   )
   hidden = each(`<a title="de [Anne]">`, `<a title="à [le chat]">`, "<!-- de [Anne] -->")
   unchanged = hidden.replace("[", "").replace("]", "")
-  expect filled("<{name}>{hidden}</{name}> de [Anne]") == "<{name}>{unchanged}</{name}> d'Anne"
+  expect said("<{name}>{hidden}</{name}> de [Anne]") == "<{name}>{unchanged}</{name}> d'Anne"
 }
 
 // Between two letters, dots may be part of an address, as in "compare/main...de".
@@ -199,8 +199,8 @@ test "a row of dots before a word does the same as an ellipsis" {
   start = each("", "x ", "de ", "(", "« ", "x<br>")
   dots = each("..", "...", "....", ".<b>..")
   for rest in ["de [Anne]", "[le ami]", "à [le chat]", "[ami]"] {
-    expect filled(start + dots + rest) == filled("{start}…{rest}").replace("…", dots)
+    expect said(start + dots + rest) == said("{start}…{rest}").replace("…", dots)
   }
 }
 
-test "a single dot before a word is part of it" { expect filled("[.de] est") == ".de est" }
+test "a single dot before a word is part of it" { expect said("[.de] est") == ".de est" }
