@@ -5,6 +5,7 @@ import html
 import random
 import ../demo/french
 import ./generators { any_sound, pick }
+import ./helpers { bare }
 
 const words: List<Text> = [
   "de ",
@@ -202,49 +203,37 @@ fn escaped(text: Str, is_in_attribute: Bool) -> Text {
     .join("")
 }
 
-fn by_hand(pieces: [Piece], values: Map<Text, Value>) -> List<Piece> {
+fn by_hand(pieces: [Piece], values: Map<Text, Value>) -> List<SoundedPiece> {
   harmless = List.filled_by(pieces.size, at => {
     if pieces[at] is :inserted(_) { stand_in("{at}") } else { pieces[at].text() }
   })
 
   shown = seen(harmless.join("")).filter(((kind, _)) => kind == "text")
   List.filled_by(pieces.size, at => {
-    :inserted(name) = pieces[at] else return pieces[at]
+    :inserted(name) = pieces[at] else return SoundedPiece { piece: pieces[at] }
     value = values.get(name) else panic("each name has a value")
     text = escaped(value.text, not shown.any(((_, run)) => run.contains(harmless[at])))
-    match value.mark {
-      :ordinary => Piece.inserted(text)
+    piece: Piece = match value.mark {
+      :ordinary => :inserted(text)
       :pronoun => :pronoun(text)
       :protected => :protected(text)
     }
+
+    SoundedPiece { piece, sound: value.sound }
   })
 }
 
 test "a filled template gives what its pieces would, cut and escaped by hand" (seed: u32) {
   rules = french.rules()
-  with_accepted(seed, (pieces, template, values) => {
-    expect elision.fill(template, values, rules) == elision.resolve(by_hand(pieces, values), rules)
-  })
-}
-
-test "the same holds when the values have sounds" (seed: u32) {
-  rules = french.rules()
   var rng = random.new(seed)
   with_accepted(seed, (pieces, template, silent) => {
-    var values = copy silent
-    for _, edit value in values { value.sound = any_sound(edit rng) }
+    expect elision.fill(template, silent, rules)
+      == elision.resolve(bare(by_hand(pieces, silent)), rules)
 
-    cut = by_hand(pieces, values)
-    sounded = List.filled_by(cut.size, at => SoundedPiece {
-      piece: cut[at],
-      sound: if pieces[at] is :inserted(name) and values.get(name) is some(value) {
-        value.sound
-      } else {
-        none
-      },
-    })
-
-    expect elision.fill(template, values, rules) == elision.resolve_sounded(sounded, rules)
+    var sounded = copy silent
+    for _, edit value in sounded { value.sound = any_sound(edit rng) }
+    expect elision.fill(template, sounded, rules)
+      == elision.resolve_sounded(by_hand(pieces, sounded), rules)
   })
 }
 

@@ -57,6 +57,10 @@ pub fn any_sound(edit rng: random.Rng) -> Sound? {
   sounds[rng.below(3)]
 }
 
-pub fn with_any_sounds(edit rng: random.Rng, pieces: [Piece]) -> List<SoundedPiece> {
-  pieces.map(piece => SoundedPiece { piece, sound: any_sound(edit rng) })
+// Gives the pieces any sounds, or else none at all.
+pub fn sounded(edit rng: random.Rng, pieces: [Piece], has_sounds: Bool) -> List<SoundedPiece> {
+  pieces.map(piece => SoundedPiece {
+    piece,
+    sound: if has_sounds { any_sound(edit rng) } else { none },
+  })
 }

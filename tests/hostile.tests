@@ -7,8 +7,8 @@ import unicode
 import ../demo/french
 import ../src/markup
 import ./changes { Language, french_language }
-import ./generators { jumble, pick, with_any_sounds }
-import ./helpers { joined }
+import ./generators { jumble, pick, sounded }
+import ./helpers { bare, checked_pass, joined, silent }
 
 const any_clutter: List<Text> = [
   "<b>",
@@ -146,21 +146,10 @@ fn without_spaces(pieces: [Piece]) -> List<List<u8>> {
   texts
 }
 
-// Returns whether the sentence changed.
-fn expect_rules_hold(pieces: [Piece], rules: Rules, language: Language) -> Bool {
-  once = elision.resolve_pieces(pieces, rules)
-  expect elision.resolve_pieces(once, rules) == once
-
-  silent = pieces.map(piece => SoundedPiece { piece })
-  expect elision.resolve_sounded_pieces(silent, rules) == once.map(piece => SoundedPiece { piece })
-  expect_no_harm(pieces, once, rules, language)
-  once != pieces
-}
-
-fn expect_no_harm(pieces: [Piece], once: [Piece], rules: Rules, language: Language) {
-  text = joined(once)
-  expect elision.resolve([:fixed(text)], rules) == text
-  expect markup_in(text) == markup_in(joined(pieces))
+// Returns the resolved pieces.
+fn expect_rules_hold(given: [SoundedPiece], rules: Rules, language: Language) -> List<Piece> {
+  (pieces, once) = (bare(given), checked_pass(given, rules))
+  expect markup_in(joined(once)) == markup_in(joined(pieces))
   expect changes.is_allowed(pieces, once, language)
 
   (before, after) = (without_spaces(pieces), without_spaces(once))
@@ -169,42 +158,30 @@ fn expect_no_harm(pieces: [Piece], once: [Piece], rules: Rules, language: Langua
       expect once[index] is :protected(_) and after[index] == before[index]
     }
   }
+
+  once
 }
 
 test "only small words change, marks are respected, and a second pass changes nothing" (seed: u32) {
-  var rng = random.new(seed), changed = 0
-  tangled = tangled_language(edit rng)
-  tangled_rules = Rules.new("aeh", tangled.elisions, tangled.merges, ["hibou"])
-  for (rules, language) in [(french.rules(), french_language), (tangled_rules, tangled)] {
-    for _ in 0..200 {
-      if expect_rules_hold(jumble(edit rng, any_clutter), rules, language) { changed += 1 }
-    }
-  }
-
-  expect changed > 0
-}
-
-test "the same holds for any pieces at all" (pieces: List<Piece>) {
-  _ = expect_rules_hold(pieces, french.rules(), french_language)
-}
-
-test "the same holds when pieces have sounds" (seed: u32) {
-  var rng = random.new(seed), changed = 0
+  var rng = random.new(seed), changed = 0, changed_by_sounds = 0
   tangled = tangled_language(edit rng)
   tangled_rules = Rules.new("aeh", tangled.elisions, tangled.merges, ["hibou"])
   for (rules, language) in [(french.rules(), french_language), (tangled_rules, tangled)] {
     for _ in 0..200 {
       pieces = jumble(edit rng, any_clutter)
-      once = elision.resolve_sounded_pieces(with_any_sounds(edit rng, pieces), rules)
-      expect elision.resolve_sounded_pieces(once, rules) == once
+      once = expect_rules_hold(silent(pieces), rules, language)
+      if once != pieces { changed += 1 }
 
-      resolved = once.map(each => each.piece)
-      expect_no_harm(pieces, resolved, rules, language)
-      if resolved != elision.resolve_pieces(pieces, rules) { changed += 1 }
+      with_sounds = sounded(edit rng, pieces, has_sounds: true)
+      if expect_rules_hold(with_sounds, rules, language) != once { changed_by_sounds += 1 }
     }
   }
 
-  expect changed > 0
+  expect changed > 0 and changed_by_sounds > 0
+}
+
+test "no pieces at all can break the rules that must always hold" (pieces: List<Piece>) {
+  _ = expect_rules_hold(silent(pieces), french.rules(), french_language)
 }
 
 test "a new spelling can't complete a tag or a character reference" {

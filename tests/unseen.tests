@@ -2,8 +2,8 @@
 import elision { Piece, SoundedPiece }
 import random
 import ../demo/french
-import ./generators { any_sound, jumble, pick, with_any_sounds }
-import ./helpers { joined }
+import ./generators { jumble, pick, sounded }
+import ./helpers { checked_pass, joined }
 
 // Each is one whole tag or comment.
 const tags: List<Text> = [
@@ -55,44 +55,37 @@ fn with_values_in_tags(edit rng: random.Rng, template: Str) -> List<Piece> {
 
 fn each_kind(value: Str) -> List<Piece> { [:inserted(value), :pronoun(value), :protected(value)] }
 
-test "values inside tags give the same text as if they were typed into the template" (seed: u32) {
-  rules = french.rules()
-  var rng = random.new(seed)
-  for _ in 0..200 {
-    typed = jumble(edit rng, tags)
-    var pieces = List<Piece>()
-    for piece in typed {
-      pieces.append(
-        if piece is :fixed(text) { with_values_in_tags(edit rng, text) } else { [piece] }
-      )
-    }
-
-    once = elision.resolve_pieces(pieces, rules)
-    expect joined(once) == elision.resolve(typed, rules)
-    expect once.size == pieces.size and elision.resolve_pieces(once, rules) == once
-  }
+// A template's own text has no sound.
+fn with_sounded_values(
+  edit rng: random.Rng,
+  pieces: [Piece],
+  has_sounds: Bool,
+) -> List<SoundedPiece> {
+  sounded(edit rng, pieces, has_sounds)
+    .map(each => if each.piece is :fixed(_) { SoundedPiece { piece: each.piece } } else { each })
 }
 
-test "the sounds of values inside tags change nothing" (seed: u32) {
-  rules = french.rules()
+test "values inside tags give the same text as if they were typed, whatever their sounds" (
+  seed: u32,
+) {
   var rng = random.new(seed)
-  for _ in 0..200 {
-    var typed = List<SoundedPiece>(), pieces = List<SoundedPiece>()
-    for piece in jumble(edit rng, tags) {
-      sound = if piece is :fixed(_) { none } else { any_sound(edit rng) }
-      typed.push(SoundedPiece { piece, sound })
-      :fixed(text) = piece else {
-        pieces.push(SoundedPiece { piece, sound })
-        continue
+  for has_sounds in [false, true] {
+    for _ in 0..200 {
+      typed = with_sounded_values(edit rng, jumble(edit rng, tags), has_sounds)
+      var pieces = List<SoundedPiece>()
+      for each in typed {
+        if each.piece is :fixed(text) {
+          pieces.append(
+            with_sounded_values(edit rng, with_values_in_tags(edit rng, text), has_sounds)
+          )
+        } else {
+          pieces.push(each)
+        }
       }
 
-      for part in with_values_in_tags(edit rng, text) {
-        inner_sound = if part is :fixed(_) { none } else { any_sound(edit rng) }
-        pieces.push(SoundedPiece { piece: part, sound: inner_sound })
-      }
+      once = checked_pass(pieces)
+      expect once.size == pieces.size and joined(once) == joined(checked_pass(typed))
     }
-
-    expect elision.resolve_sounded(pieces, rules) == elision.resolve_sounded(typed, rules)
   }
 }
 
@@ -140,38 +133,26 @@ const quoting: List<Text> = [
 ]
 
 test "words come out the same with <q> and </q> as with « and »" (seed: u32) {
-  rules = french.rules()
   var rng = random.new(seed)
-  for _ in 0..200 {
-    opening = pick(edit rng, ["<q>", "<Q>", `<q cite="/le" lang=fr>`, "<q\n>"])
-    closing = pick(edit rng, ["</q>", "</Q>", "</q >"])
-    typed = jumble(edit rng, quoting)
-    once = elision.resolve_pieces(with_tags(typed, opening, closing), rules)
-    expect once == with_tags(elision.resolve_pieces(typed, rules), opening, closing)
-    expect elision.resolve_pieces(once, rules) == once
-  }
-}
-
-test "the same holds of <q> and </q> when pieces have sounds" (seed: u32) {
-  rules = french.rules()
-  var rng = random.new(seed)
-  for _ in 0..200 {
-    typed = with_any_sounds(edit rng, jumble(edit rng, quoting))
-    tagged =
-      typed.map(each => SoundedPiece { ..each, piece: with_tags([each.piece], "<q>", "</q>")[0] })
-    expect elision.resolve_sounded(tagged, rules)
-      == elision.resolve_sounded(typed, rules).replace("«", "<q>").replace("»", "</q>")
-  }
-}
-
-fn with_tags(pieces: [Piece], opening: Str, closing: Str) -> List<Piece> {
-  pieces.map(piece => {
-    text = piece.text().replace("«", opening).replace("»", closing)
-    match piece {
-      :fixed(_) => Piece.fixed(text)
-      :inserted(_) => :inserted(text)
-      :pronoun(_) => :pronoun(text)
-      :protected(_) => :protected(text)
+  for has_sounds in [false, true] {
+    for _ in 0..200 {
+      opening = pick(edit rng, ["<q>", "<Q>", `<q cite="/le" lang=fr>`, "<q\n>"])
+      closing = pick(edit rng, ["</q>", "</Q>", "</q >"])
+      typed = sounded(edit rng, jumble(edit rng, quoting), has_sounds)
+      tagged =
+        typed.map(each => SoundedPiece { ..each, piece: with_tags(each.piece, opening, closing) })
+      expect checked_pass(tagged)
+        == checked_pass(typed).map(piece => with_tags(piece, opening, closing))
     }
-  })
+  }
+}
+
+fn with_tags(piece: Piece, opening: Str, closing: Str) -> Piece {
+  text = piece.text().replace("«", opening).replace("»", closing)
+  match piece {
+    :fixed(_) => :fixed(text)
+    :inserted(_) => :inserted(text)
+    :pronoun(_) => :pronoun(text)
+    :protected(_) => :protected(text)
+  }
 }
