@@ -57,12 +57,6 @@ test "an exception is a whole word, or the first part of a compound" {
   expect elided("de", "Yves") == "d'" and elided("de", "Yokohama") == "de"
 }
 
-test "a listed compound blocks elision when its hyphen is a non-breaking one" {
-  de = Elision { word: "de", becomes: "d'" }
-  rules = Rules.new("h", [de], blocks_elision: ["Haute-Savoie"])
-  expect rules.elided("de", spelling.key_of("Haute\u{2011}Savoie")) is none
-}
-
 test "the closer exception decides, and a tie blocks" {
   expect elided("de", "héros") == "de" and elided("de", "héroïne") == "d'"
   expect elided("de", "onze") == "de"

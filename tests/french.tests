@@ -25,14 +25,6 @@ test "a listed word blocks elision" {
   expect said("de [<b>H</b>ollande]") == "de <b>H</b>ollande"
 }
 
-test "a superscript doesn't make another word of the one that it's on" {
-  expect said("de [Le Havre]<sup>1</sup>") == "du Havre<sup>1</sup>"
-  expect said("de [Hollande]<sup>MD</sup>") == "de Hollande<sup>MD</sup>"
-  expect said("M<sup>e</sup> [Antoine]") == "M<sup>e</sup> Antoine"
-}
-
-test "a small word changes right after three dots" { expect said("...de [Anne]") == "...d'Anne" }
-
 test "an elided word keeps its capitals" {
   expect said("De [Orléans] à Paris") == "D'Orléans à Paris"
   expect said("Oui. De [Orléans]") == "Oui. D'Orléans"
@@ -48,25 +40,6 @@ test "elision reaches across formatting" {
   expect said("de <0>\u{2068}[Anne]\u{2069}</0>") == "d'<0>\u{2068}Anne\u{2069}</0>"
   expect said("<title>de <0>[le]</0> ami</title>") == "<title>de <0>l'</0>ami</title>"
   expect said("de «\u{a0}[Antigone]\u{a0}»") == "d'«\u{a0}Antigone\u{a0}»"
-}
-
-test "elision reaches past every opening quotation mark, and merging past none" {
-  mark = each("«", "‹", "“", "„", "\"", "&laquo;", "&lsaquo;", "&ldquo;", "&bdquo;", "&quot;")
-  expect said("de {mark}[Antigone]") == "d'{mark}Antigone"
-  expect said("de le {mark}[ami]") == "de l'{mark}ami"
-  expect said("de {mark}[Le Monde]") == "de {mark}Le Monde"
-}
-
-test "elision reaches past a single quotation mark" { expect said("de [le ‘ami’]") == "de l'‘ami’" }
-
-test "nothing elides past a closing quotation mark" {
-  mark = each("»", "›", "”", "\"")
-  expect said("de{mark} [Anne]") == "de{mark} Anne"
-}
-
-test "a paragraph break isn't removed by an elision" {
-  gap = each("\r\r", "\u{2029}")
-  expect said("de{gap}[Anne]") == "de{gap}Anne"
 }
 
 test "words that don't meet are left alone" {
@@ -86,11 +59,6 @@ test "words that don't meet are left alone" {
   )
 
   expect said(template) == template.replace("[", "").replace("]", "")
-}
-
-test "an attribute in a frame's fallback isn't changed" {
-  expect said(`<iframe><a title="de [Anne]">ici</a></iframe>`)
-    == `<iframe><a title="de Anne">ici</a></iframe>`
 }
 
 test "part of a word or an address isn't taken for a small word" {

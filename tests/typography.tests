@@ -3,7 +3,7 @@
 import elision { Elision, Rules }
 import unicode
 import ../demo/french
-import ./helpers { said }
+import ./helpers { resolved, said }
 
 const small_words: List<Text> =
   french.elisions.map(rule => rule.word) + ["à", "les", "des", "lequel"]
@@ -28,7 +28,7 @@ test "a word or an address stays whole, whatever symbols are inside it" {
 }
 
 test "a small word still changes after a symbol that isn't inside a word" {
-  start = each("(", "*", "a (", "a, ", "a – ", "a–", "a—", "a…", "a→", "a«", "a<br>(")
+  start = each("(", "*", "a (", "a, ", "a – ", "a–", "a—", "…", "a…", "a→", "a«", "a<br>(")
   expect said("{start}de [Anne]") == "{start}d'Anne"
   end = each("?", ".", ")", ", a", "?) a", "—a", "?<br>a")
   expect said("à [lequel]{end}") == "auquel{end}"
@@ -53,13 +53,19 @@ test "a listed word blocks elision, whatever is raised or lowered in it or after
       }
     }
   }
+
+  raised = "<{tag}>{note}</{tag}>"
+  for (value, expected) in [("Le Havre", "du Havre"), ("Hollande", "de Hollande")] {
+    expect resolved([:fixed("de "), :inserted(value), :fixed(raised)]) == expected + raised
+  }
 }
 
 test "a word whose end is raised or lowered is an abbreviation, and not a small word" {
   tag = each("sup", "sub")
-  for (start, end) in small_words.flat_map(word => halves(word)) {
+  for (start, end) in (small_words + ["Me"]).flat_map(word => halves(word)) {
     written = "{start}<{tag}>{end}</{tag}>"
     expect said("à [{written}] il") == "à {written} il"
+    expect said("{written} [Antoine]") == "{written} Antoine"
     expect said("{written} [le chat]") == "{written} le chat"
   }
 }
@@ -131,33 +137,36 @@ test "a middle dot or an & has to be between letters, and only in a list" {
 }
 
 // The quotation marks that Unicode puts in one of these categories.
-fn quotation_marks(categories: [unicode.Category]) -> List<Char> {
+fn quotation_marks(categories: [unicode.Category]) -> List<Text> {
   ranges = unicode.property_ranges("Quotation_Mark") else panic("Unicode has this property")
-  var marks = List<Char>()
+  var marks = List<Text>()
   for at in 0..ranges.size by 2 {
     for code in ranges[at]..=ranges[at + 1] {
       mark = Char.of(u32(code)) else panic("it's a character")
-      if categories.has(unicode.category(mark)) { marks.push(mark) }
+      if categories.has(unicode.category(mark)) { marks.push("{mark}") }
     }
   }
 
   marks
 }
 
-test "elision reaches past each of Unicode's opening quotation marks, and merging past none" {
-  mark = each(quotation_marks([:initial_punctuation, :open_punctuation]))
+test "elision reaches past every opening quotation mark, and merging past none" {
+  others: List<Text> = ["\"", "&laquo;", "&lsaquo;", "&ldquo;", "&bdquo;", "&quot;"]
+  mark = each(quotation_marks([:initial_punctuation, :open_punctuation]) + others)
   expect said("de {mark}[Antigone]") == "d'{mark}Antigone"
   expect said("de [le {mark}ami]") == "de l'{mark}ami"
+  expect said("de le {mark}[ami]") == "de l'{mark}ami"
   expect said("de {mark}[Le Monde]") == "de {mark}Le Monde"
 }
 
-test "nothing elides past any of Unicode's closing quotation marks" {
-  mark = each(quotation_marks([:final_punctuation, :close_punctuation]))
+test "nothing elides past a closing quotation mark" {
+  mark = each(quotation_marks([:final_punctuation, :close_punctuation]) + ["\""])
   expect said("de{mark} [Anne]") == "de{mark} Anne"
 }
 
-test "a single mark after a letter is part of a name, and opens no quotation" {
+test "a single mark opens a quotation, unless it follows a letter and so is part of a name" {
   mark = each("‘", "‛")
+  expect said("de [le {mark}ami’]") == "de l'{mark}ami’"
   expect said("de [Sa{mark}id]") == "de Sa{mark}id"
 }
 
