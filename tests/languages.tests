@@ -3,6 +3,7 @@ import elision { Elision, Merge, Piece, Rules, Template, Value }
 import unicode
 import ../demo/french
 import ./helpers { filled, with_x }
+import ./other_rules { catalan, italian }
 
 fn after(template: Str, value: Str, rules: Rules) -> Text {
   elision.resolve([:fixed(template), :inserted(value)], rules)
@@ -59,11 +60,6 @@ test "a sentence in capitals comes back in capitals, and one in title case doesn
   expect resolved.split_in(ascii_set(" '")).all(word => word[1..] == unicode.lower(word[1..]))
 }
 
-fn italian(merges: [Merge] = []) -> Rules {
-  elisions = [Elision { word: "e", becomes: "ed" }, Elision { word: "a", becomes: "ad" }]
-  Rules.new("aeiou", elisions, merges)
-}
-
 test "a one-letter word before an acronym only goes to capitals in a headline" {
   rules = italian()
   eni = Value { text: "ENI", mark: each(:ordinary, :protected) }
@@ -79,19 +75,6 @@ test "a merge goes to capitals whatever is around it, even if its first word eli
   rules = italian([Merge { first: "ad", second: "il", becomes: "al" }])
   expect with_x(`A {x} va il premio.`, "IL MULINO", rules) == "AL MULINO va il premio."
   expect with_x(`A {x} va il premio.`, "Il Mulino", rules) == "Al Mulino va il premio."
-}
-
-fn catalan(more_blocking: [Text] = []) -> Rules {
-  Rules.new(
-    vowels: "aeiouh",
-    elisions: [
-      Elision { word: "de", becomes: "d'" },
-      Elision { word: "el", becomes: "l'" },
-      Elision { word: "la", becomes: "l'" },
-    ],
-    merges: [Merge { first: "de", second: "el", becomes: "del" }],
-    blocks_elision: more_blocking + ["el", "els"],
-  )
 }
 
 test "Catalan's articles start with a vowel, so they block the preposition's elision" {
