@@ -1,5 +1,6 @@
 // Applies the rules to a sentence's words. Nothing here knows about markup.
 import unicode
+import ./capitals { Capitals }
 import ./outcome { is_justified, is_merged, keeps_its_place, key_after }
 import ./rules { Form, Rules }
 import ./sentence { Word }
@@ -63,7 +64,7 @@ pub fn settle(words: [Word], rules: Rules) -> List<Word> {
   // It ends whatever the rules are, even if one rule's result is another's input.
   claim terminates
 
-  in_capitals = are_in_capitals(words)
+  capitals = Capitals.of(words)
 
   // `done` is in reverse, so the two lists' last words are neighbors.
   var pending = copy words, done = List<Word>()
@@ -133,9 +134,7 @@ pub fn settle(words: [Word], rules: Rules) -> List<Word> {
         outcome.only_unelided_words_elide(word, next.key, words, rules)
       }
 
-      // Among lower-case letters, a next word in capitals is an acronym and shows no headline.
-      next_text = if in_capitals[word.from] { text_as_read(next, words) } else { "" }
-      pending.push(respelled(word, form, word.text, next_text))
+      pending.push(respelled(word, form, capitals.spell_elided(form.text, word, next)))
     } else if merger(word, next, rules) is some(form) {
       _ = done.pop()
 
@@ -148,11 +147,8 @@ pub fn settle(words: [Word], rules: Rules) -> List<Word> {
         outcome.merge_is_justified(word, next, form, next_key, words, rules)
       }
 
-      // A lone capital that has elided still lets the second word decide the merge's capitals.
-      given = text_as_read(word, words)
-      first_text = if spelling.is_lone_capital(given) { given } else { word.text }
       merged = Word {
-        ..respelled(word, form, first_text, text_as_read(next, words)),
+        ..respelled(word, form, capitals.spell_merged(form.text, word, next)),
         gap: next.gap,
         ends_piece: not done.is_empty(),
         to: next.to,
@@ -282,27 +278,8 @@ fn is_kept(word: Word) -> Bool {
     or word.role is :inserted and not word.starts_piece and spelling.starts_with_capital(word.text)
 }
 
-fn respelled(word: Word, form: Form, text: Str, next_text: Str) -> Word {
-  Word { ..word, text: spelling.with_capitals_of(form.text, text, next_text), key: form.key }
-}
-
-// Once "LO" has become "L'", it no longer shows that it was all capitals.
-fn text_as_read(word: Word, read: [Word]) -> Str {
-  if word.to == word.from + 1 { read[word.from].text } else { word.text }
-}
-
-// For each word, whether there's no lower-case letter between the barriers on either side of it.
-fn are_in_capitals(words: [Word]) -> List<Bool> {
-  var answers = List<Bool>(), has_lower_case = false
-  for at, word in words {
-    has_lower_case = has_lower_case or spelling.has_lower_case(word.text)
-    if word.gap is :barrier or at == words.size - 1 {
-      answers.grow_to(at + 1, not has_lower_case)
-      has_lower_case = false
-    }
-  }
-
-  answers
+fn respelled(word: Word, form: Form, take text: Text) -> Word {
+  Word { ..word, text, key: form.key }
 }
 
 // The words that were read for a merged one. They stay at a meeting point, now that they've met.

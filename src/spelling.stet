@@ -1,4 +1,4 @@
-// What words are made of, how they're compared, and how a new spelling takes an old one's capitals.
+// What words are made of, and how they're compared.
 import unicode
 
 // Comes before a superscript or a subscript in a word, so that "M<sup>e</sup>" is "M^e" and not
@@ -41,32 +41,6 @@ pub fn starts_with_capital(word: Str) -> Bool {
 
   var rest = word
   rest.next_char() is some(initial) and unicode.is_upper(initial)
-}
-
-// Gives `form` the capitals of `word`, which it replaces. A single capital such as "À" could begin
-// a sentence or be part of a headline, so there the word that came `next` decides.
-pub fn with_capitals_of(form: Str, word: Str, next: Str) -> Text {
-  if not starts_with_capital(word) { return form }
-  if is_all_capitals(if letter_count(word) > 1 { word } else { next }) {
-    return unicode.upper(form)
-  }
-
-  var rest = form
-  initial = rest.next_char() else return form
-  "{unicode.title_char(initial)}{rest}"
-}
-
-pub fn is_lone_capital(word: Str) -> Bool { starts_with_capital(word) and letter_count(word) == 1 }
-
-// `unicode.is_lower` would also count the º of "1º", which a headline keeps.
-pub fn has_lower_case(word: Str) -> Bool {
-  word.chars.any(char => unicode.category(char) == :lowercase_letter)
-}
-
-fn is_all_capitals(word: Str) -> Bool { letter_count(word) > 1 and unicode.upper(word) == word }
-
-fn letter_count(word: Str) -> Int {
-  word.char_list().count(char => unicode.is_upper(char) or unicode.is_lower(char))
 }
 
 // Whether `text` is a single word, such as "de", "dell'" or "într-o".

@@ -8,19 +8,6 @@ test key_of {
   "Straße"   => "strasse"
 }
 
-test with_capitals_of {
-  "du", "de", "LE"       => "du"
-  "du", "De", "LE"       => "Du"
-  "du", "DE", "le"       => "DU"
-  "d'", "De", "Anne"     => "D'"
-  "au", "À", "Le"        => "Au"
-  "au", "À", "LE"        => "AU"
-  "au", "A\u{300}", "le" => "Au"
-  "às", "A", "as"        => "Às"
-  "às", "A", "A"         => "Às"
-  "ǆa", "Da", "le"       => "ǅa"
-}
-
 test "every style of apostrophe ends a word, and none is a letter" {
   apostrophe: Char = each('\'', '’', 'ʼ')
   expect is_apostrophe(apostrophe) and ends_in_apostrophe("l{apostrophe}")
