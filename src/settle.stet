@@ -134,7 +134,7 @@ pub fn settle(words: [Word], rules: Rules) -> List<Word> {
         outcome.only_unelided_words_elide(word, next.key, words, rules)
       }
 
-      pending.push(respelled(word, form, capitals.spell_elided(form.text, word, next)))
+      pending.push(elided(word, next, form, capitals))
     } else if merger(word, next, rules) is some(form) {
       _ = done.pop()
 
@@ -145,40 +145,21 @@ pub fn settle(words: [Word], rules: Rules) -> List<Word> {
       spec next_key = key_after(next, done.last())
       proof if is_as_read(words) {
         outcome.merge_is_justified(word, next, form, next_key, words, rules)
-      }
-
-      merged = Word {
-        ..respelled(word, form, capitals.spell_merged(form.text, word, next)),
-        gap: next.gap,
-        ends_piece: not done.is_empty(),
-        to: next.to,
-      }
-
-      after = done.pop() else {
-        pending.push(merged)
-        continue
-      }
-
-      // With `next` gone, the word after it starts its piece, so it may have to change in turn.
-      opener = Word { ..after, starts_piece: true }
-      if not (done.last() is some(beyond) and has_to_change(opener, beyond, rules)) {
-        pending.push(merged)
-        done.push(opener)
-        continue
-      }
-
-      // If that could alter whether `next` elides, the merge has to wait. It isn't undone
-      // otherwise, since a long chain of merges would then take quadratic time.
-      if rules.ever_elides(words[next.from].key) {
-        pending.append(taken_apart(merged, words))
-      } else {
-        proof if is_as_read(words) {
+        if not is_merged(next) and not rules.has_elision(words[next.from].key) {
           outcome.merge_ignores_next(word, next, form, next_key, words, rules)
         }
-
-        pending.push(merged)
       }
 
+      both = merged(word, next, form, capitals, is_last: done.is_empty())
+      opener = take_unsettled_opener(edit done, rules) else {
+        pending.push(both)
+        continue
+      }
+
+      // If the opener's change could alter whether `next` elides, the merge has to wait. It isn't
+      // undone otherwise, since a long chain of merges would then take quadratic time.
+      has_to_wait = rules.ever_elides(words[next.from].key)
+      if has_to_wait { pending.append(taken_apart(both, words)) } else { pending.push(both) }
       pending.push(opener)
     } else {
       done.push(word)
@@ -257,7 +238,10 @@ fn merger(word: Word, next: Word, rules: Rules) -> Form? {
   claim (result is not none) == should_merge(word, next, rules)
   claim if result is some(form) { rules.merges_to(word.key, next.key, form) }
 
-  if not (is_at_edge(next) and can_merge(word) and can_merge(next) and word.gap is :spaces) {
+  if not (is_at_edge(next)
+      and is_free_to_merge(word)
+      and is_free_to_merge(next)
+      and word.gap is :spaces) {
     return none
   }
 
@@ -268,7 +252,7 @@ fn has_to_change(word: Word, next: Word, rules: Rules) -> Bool {
   elision(word, next, rules) is not none or merger(word, next, rules) is not none
 }
 
-fn can_merge(word: Word) -> Bool { word.role is not :pronoun and not is_kept(word) }
+fn is_free_to_merge(word: Word) -> Bool { word.role is not :pronoun and not is_kept(word) }
 
 fn is_at_edge(word: Word) -> Bool { word.starts_piece or word.ends_piece }
 
@@ -278,8 +262,30 @@ fn is_kept(word: Word) -> Bool {
     or word.role is :inserted and not word.starts_piece and spelling.starts_with_capital(word.text)
 }
 
-fn respelled(word: Word, form: Form, take text: Text) -> Word {
-  Word { ..word, text, key: form.key }
+fn elided(word: Word, next: Word, form: Form, capitals: Capitals) -> Word {
+  Word { ..word, text: capitals.spell_elided(form.text, word, next), key: form.key }
+}
+
+// A merge makes a meeting point after it, unless it's the sentence's last word.
+fn merged(first: Word, second: Word, form: Form, capitals: Capitals, is_last: Bool) -> Word {
+  Word {
+    ..first,
+    text: capitals.spell_merged(form.text, first, second),
+    key: form.key,
+    gap: second.gap,
+    ends_piece: not is_last,
+    to: second.to,
+  }
+}
+
+// The word after a merge, which is the last in `done`, now opens its piece. If that means that it
+// has to change in turn, it's no longer done, so it's taken out and returned.
+fn take_unsettled_opener(edit done: List<Word>, rules: Rules) -> Word? {
+  var opener = try done.pop()
+  opener.starts_piece = true
+  if done.last() is some(next) and has_to_change(opener, next, rules) { return opener }
+  done.push(opener)
+  none
 }
 
 // The words that were read for a merged one. They stay at a meeting point, now that they've met.
