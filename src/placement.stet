@@ -3,34 +3,28 @@ import html
 import ./braces { Fault, Located, Part, TemplateError }
 import ./context { Context }
 import ./markup
+import ./segment { Segment, Setting, Slot }
 import ./survey { Survey, filler }
 import ./unfinished
 
-// Returns the context that each part starts in, or fails at the first that can't stand there.
-pub fn contexts_of(parts: [Located]) -> List<Context> fails TemplateError {
+// Returns a segment for each part, or fails at the first that can't stand where it is.
+pub fn segments_of(parts: [Located]) -> List<Segment> fails TemplateError {
   source = parts.map(located => sample_of(located.part)).join("")
   survey = Survey.of(source)
 
   // No tag or reference is open at `checked`, so the search for one needn't go further back.
-  var contexts = List<Context>(), start = 0, checked = 0
+  var segments = List<Segment>(), start = 0, checked = 0
   for Located { part, position } in parts {
-    end = start + sample_of(part).size
-    here = survey.context_at(start)
-    fault = match part {
-      :fixed(_) => none
-      :placeholder(_) => placeholder_fault(here, source[checked..start])
-      :pronoun(words) | :protected(words) => mark_fault(here, source[checked..start])
-        else mark_fault(survey.context_at(end), "")
-        else cut_fault(source[start..], words.size)
+    segment = segment_of(part, survey, source, checked, start) catch fault {
+      fail TemplateError { fault, position }
     }
 
-    if fault is some(found) { fail TemplateError { fault: found, position } }
+    segments.push(segment)
     if part is not :fixed(_) { checked = start }
-    contexts.push(here)
-    start = end
+    start += sample_of(part).size
   }
 
-  contexts
+  segments
 }
 
 // The HTML that a part stands for.
@@ -41,27 +35,48 @@ fn sample_of(part: Part) -> Str {
   }
 }
 
-// Says why a placeholder can't stand here, right after the text `before`.
-fn placeholder_fault(here: Context, before: Str) -> Fault? {
-  match here {
-    :text(_) | :noscript_attribute if unfinished.ends_in_open_tag(before) => :completes_tag
-    :text(_) | :attribute | :noscript_attribute => if unfinished.ends_in_open_reference(before) {
-      :completes_reference
-    } else {
-      none
-    }
-    :code_attribute => :in_code_attribute
-    :tag => :in_tag
-    :comment if before.ends_with("</") => :completes_tag  // The filler made a comment of it.
-    :comment => :in_comment
-    :code | :foreign_code => :in_code
-    :verbatim => :in_verbatim_text
-    :unsure => :after_broken_markup
+// The part is at `start` in the source, and no tag or reference is open at `checked`.
+fn segment_of(part: Part, survey: Survey, source: Str, checked: Size, start: Size) -> Segment
+    fails Fault {
+  before = source[checked..start]
+  if part is :pronoun(words) | :protected(words) {
+    check_mark_edge(survey.context_at(start), before)
+    check_mark_edge(survey.context_at(start + words.size), "")
+    if cut_fault(source[start..], words.size) is some(fault) { fail fault }
+  }
+
+  match part {
+    :fixed(text) => :own(:fixed(text))
+    :pronoun(words) => :own(:pronoun(words))
+    :protected(words) => :own(:protected(words))
+    :placeholder(name) =>
+      :slot(Slot { name, setting: setting_at(survey.context_at(start), before) })
   }
 }
 
-fn mark_fault(here: Context, before: Str) -> Fault? {
-  if here is :attribute | :noscript_attribute { :in_tag } else { placeholder_fault(here, before) }
+// The setting of a placeholder that's here, right after the text `before`.
+fn setting_at(here: Context, before: Str) -> Setting fails Fault {
+  setting: Setting = match here {
+    :text(_) | :noscript_attribute if unfinished.ends_in_open_tag(before) => fail :completes_tag
+    :text(enclosure) => :html_text(enclosure)
+    :attribute | :noscript_attribute => :attribute
+    :code_attribute => fail :in_code_attribute
+    :tag => fail :in_tag
+    :comment if before.ends_with("</") => fail :completes_tag  // The filler made a comment of it.
+    :comment => fail :in_comment
+    :code | :foreign_code => fail :in_code
+    :verbatim => fail :in_verbatim_text
+    :unsure => fail :after_broken_markup
+  }
+
+  if unfinished.ends_in_open_reference(before) { fail :completes_reference }
+  setting
+}
+
+// Marked words start and end where a placeholder could stand, but not in an attribute.
+fn check_mark_edge(here: Context, before: Str) fails Fault {
+  if here is :attribute | :noscript_attribute { fail :in_tag }
+  _ = setting_at(here, before)
 }
 
 // The marked words are the first `size` bytes of `text`. What follows them is known, so "AT&T" is

@@ -1,21 +1,21 @@
 // Reads a template once, and turns it into pieces for each set of values.
-import unicode
-import ./braces { Part, TemplateError }
-import ./context { Context }
+import ./braces { TemplateError }
 import ./escaping
 import ./placement
+import ./plain_text
+import ./segment { Segment, Setting, Slot }
 import ./sentence { Piece }
 import ./sounds { SoundedPiece }
 import ./spelling { Sound }
 import ./trusted
 
-// Pieces are HTML, so a plain-text template is kept as the HTML that shows its characters.
-pub type Template { segments: List<Segment>, is_plain_text: Bool }
+pub type Template { segments: List<Segment>, format: Format }
+  // Its slots match its format, so `finish` undoes just what was done to each value.
+  claim every segment in @segments {
+    if segment is :slot(slot) { (slot.setting is :plain_text) == (@format is :plain_text) }
+  }
 
-type Segment = own(Piece) | slot(Slot)
-
-// The context is visible text or an attribute.
-type Slot { name: Text, context: Context }
+type Format = html | plain_text
 
 // How a value's words are treated. These match inserted, pronoun and protected pieces.
 pub type Mark = ordinary | pronoun | protected
@@ -43,61 +43,23 @@ pub FillError is Shown {
   fn text(self) -> Text { "\{{@name}} {@reason.message}" }
 }
 
-// Reads a template that's HTML. It's refused unless any plain value is safe in each placeholder.
+// Reads a template that's HTML. It's refused if a plain value could change a tag or land in a
+// script. What a value means in an attribute isn't checked: `href="{x}"` takes any address, even a
+// javascript: one.
 pub fn Template.html(text: Str) -> Template fails TemplateError {
   cutting = braces.cut(text)
 
   // Nothing is read after a brace that's at fault, so a part that's out of place comes before it.
-  contexts = placement.contexts_of(cutting.parts)
+  segments = placement.segments_of(cutting.parts)
   if cutting.error is some(error) { fail error }
-  Template {
-    segments: List.filled_by(contexts.size, at => segment_of(cutting.parts[at].part, contexts[at])),
-    is_plain_text: false,
-  }
-}
-
-fn segment_of(part: Part, here: Context) -> Segment {
-  match part {
-    :fixed(text) => :own(:fixed(text))
-    :pronoun(text) => :own(:pronoun(text))
-    :protected(text) => :own(:protected(text))
-    :placeholder(name) => :slot(Slot { name, context: here })
-  }
+  Template { segments, format: :html }
 }
 
 // Reads a template in which nothing is markup, and nothing will be escaped.
 pub fn Template.plain_text(text: Str) -> Template fails TemplateError {
   cutting = braces.cut(text)
   if cutting.error is some(error) { fail error }
-
-  // The spaces after a placeholder are written as its value is, and may run through several parts.
-  var segments = List<Segment>(), follows_placeholder = false
-  for located in cutting.parts {
-    segment = segment_of(located.part, :text(:ordinary))
-    :own(piece) = segment else {
-      segments.push(segment)
-      follows_placeholder = true
-      continue
-    }
-
-    spaces = if follows_placeholder { leading_spaces(piece.text()) } else { "" }
-    rest = piece.text()[spaces.size..]
-    segments.push(:own(piece.with_text(escaping.for_lines(spaces) + escaping.for_text(rest))))
-    follows_placeholder = rest.is_empty()
-  }
-
-  Template { segments, is_plain_text: true }
-}
-
-// They include line endings, tabs and the invisible characters that a reader skips.
-fn leading_spaces(text: Str) -> Str {
-  var size = 0
-  for char in text.chars {
-    if not (char.is_space() or unicode.is_default_ignorable(char)) { break }
-    size += char.utf8_size()
-  }
-
-  text[..size]
+  Template { segments: plain_text.segments_of(cutting.parts), format: :plain_text }
 }
 
 spec fn has_placeholder(segments: [Segment], name: Str) -> Bool {
@@ -120,21 +82,19 @@ pub fn Template.names(self) -> List<Text> {
 }
 
 // Any plain value will do. Trusted markup has to be whole, and in an HTML template's visible text.
-spec fn can_fill(segment: Segment, template: Template, values: Map<Text, Value>) -> Bool {
+spec fn can_fill(segment: Segment, values: Map<Text, Value>) -> Bool {
   :slot(slot) = segment else return true
   value = values.get(slot.name) else return false
   not value.is_trusted_markup
-    or not template.is_plain_text
-      and slot.context is :text(enclosure)
-      and trusted.is_whole(value.text, enclosure)
+    or slot.setting is :html_text(enclosure) and trusted.is_whole(value.text, enclosure)
 }
 
 pub spec fn is_first_unfilled(name: Str, template: Template, values: Map<Text, Value>) -> Bool {
   any i, segment in template.segments {
     segment is :slot(slot)
       and slot.name == name
-      and not can_fill(segment, template, values)
-      and every earlier in 0..i { can_fill(template.segments[earlier], template, values) }
+      and not can_fill(segment, values)
+      and every earlier in 0..i { can_fill(template.segments[earlier], values) }
   }
 }
 
@@ -149,7 +109,7 @@ spec fn are_pieces_of(
     match segment {
       :own(piece) => pieces[i].piece == piece and pieces[i].sound is none
       :slot(slot) => values.get(slot.name) is some(value)
-        and is_written(value, slot, template.is_plain_text, pieces[i].piece)
+        and is_written(value, slot.setting, pieces[i].piece)
         and pieces[i].sound == value.sound
     }
   }
@@ -157,42 +117,37 @@ spec fn are_pieces_of(
 
 // The piece has the value's mark. Unless the value is trusted, nothing in it can start or end a
 // tag, or end the attribute that it's in. Plain text has a <br> for each line ending and tab.
-spec fn is_written(value: Value, slot: Slot, is_plain_text: Bool, piece: Piece) -> Bool {
+spec fn is_written(value: Value, setting: Setting, piece: Piece) -> Bool {
   has_mark = match value.mark {
     :ordinary => piece is :inserted(_)
     :pronoun => piece is :pronoun(_)
     :protected => piece is :protected(_)
   }
 
-  has_mark
-    and if value.is_trusted_markup {
-      piece.text() == value.text
-    } else if is_plain_text {
-      escaping.has_only_breaks(piece.text())
-    } else {
-      escaping.has_no_brackets(piece.text())
-        and (slot.context is :text(_) or escaping.has_no_quotes(piece.text()))
-    }
+  text = piece.text()
+  has_mark and match setting {
+    _ if value.is_trusted_markup => text == value.text
+    :html_text(_) => escaping.has_no_brackets(text)
+    :attribute => escaping.has_no_brackets(text) and escaping.has_no_quotes(text)
+    :plain_text => plain_text.has_only_breaks(text)
+  }
 }
 
 pub fn pieces_of(template: Template, values: Map<Text, Value>) -> List<SoundedPiece>
     fails FillError {
-  claim succeeds == every segment in template.segments { can_fill(segment, template, values) }
+  claim succeeds == every segment in template.segments { can_fill(segment, values) }
   claim if fails FillError(error) { is_first_unfilled(error.name, template, values) }
   claim if succeeds { are_pieces_of(result, template, values) }
 
   template.segments.map(segment => match segment {
     :own(piece) => SoundedPiece { piece }
-    :slot(slot) => slot.piece_for(values, template.is_plain_text)
+    :slot(slot) => piece_for(slot, values)
   })
 }
 
-fn Slot.piece_for(self, values: Map<Text, Value>, is_plain_text: Bool) -> SoundedPiece
-    fails FillError {
-  value = values.get(@name) else fail FillError { name: @name, reason: :missing }
-  if @refusal(value, is_plain_text) is some(reason) { fail FillError { name: @name, reason } }
-
-  text = @html_for(value, is_plain_text)
+fn piece_for(slot: Slot, values: Map<Text, Value>) -> SoundedPiece fails FillError {
+  value = values.get(slot.name) else fail FillError { name: slot.name, reason: :missing }
+  text = html_for(value, slot.setting) catch reason { fail FillError { name: slot.name, reason } }
   piece: Piece = match value.mark {
     :ordinary => :inserted(text)
     :pronoun => :pronoun(text)
@@ -202,24 +157,27 @@ fn Slot.piece_for(self, values: Map<Text, Value>, is_plain_text: Bool) -> Sounde
   SoundedPiece { piece, sound: value.sound }
 }
 
-fn Slot.refusal(self, value: Value, is_plain_text: Bool) -> Reason? {
-  if not value.is_trusted_markup { return none }
-  if is_plain_text { return :markup_in_plain_text }
-  :text(enclosure) = @context else return :markup_in_attribute
-  if trusted.is_whole(value.text, enclosure) { none } else { :markup_not_whole }
-}
+fn html_for(value: Value, setting: Setting) -> Text fails Reason {
+  if not value.is_trusted_markup {
+    return match setting {
+      :html_text(_) => escaping.for_text(value.text)
+      :attribute => escaping.for_attribute(value.text)
+      :plain_text => plain_text.with_breaks(value.text)
+    }
+  }
 
-fn Slot.html_for(self, value: Value, is_plain_text: Bool) -> Text {
-  if value.is_trusted_markup { return value.text }
-  if is_plain_text { return escaping.for_lines(value.text) }
-  if @context is :text(_) {
-    escaping.for_text(value.text)
-  } else {
-    escaping.for_attribute(value.text)
+  match setting {
+    :html_text(enclosure) if trusted.is_whole(value.text, enclosure) => value.text
+    :html_text(_) => fail :markup_not_whole
+    :attribute => fail :markup_in_attribute
+    :plain_text => fail :markup_in_plain_text
   }
 }
 
 // Turns what a template's pieces were resolved to into the template's own kind of text.
 pub fn finish(template: Template, take resolved: Text) -> Text {
-  if template.is_plain_text { escaping.undo(resolved) } else { resolved }
+  match template.format {
+    :html => resolved
+    :plain_text => plain_text.from_html(resolved)
+  }
 }
