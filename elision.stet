@@ -8,7 +8,8 @@ pub module
 
 import ./src/braces
 import ./src/outcome
-import ./src/rewrite as writing { edits_of, rewrite, woven }
+import ./src/resolution { Resolution, does_no_harm, joined }
+import ./src/rewrite { edits_of }
 import ./src/rules as language
 import ./src/sentence
 import ./src/settle { settle }
@@ -53,37 +54,21 @@ pub fn resolve(pieces: [Piece], rules: Rules) -> Text {
   // So a second pass over the text changes nothing.
   claim if pieces is [:fixed(text)] { result == text }
 
-  resolved = resolve_pieces(pieces, rules)
-  texts = resolved.map(piece => piece.text())
-  proof writing.pieces_join(resolved, texts)
-  texts.join("")
+  joined(resolve_pieces(pieces, rules))
 }
 
 // Like `resolve`, but returns each piece with its new text and the same mark, for a caller that
 // styles them separately or puts them in a longer sentence.
 pub fn resolve_pieces(pieces: [Piece], rules: Rules) -> List<Piece> {
   spec read = sentence.read(pieces)
-  spec words = settle(read.words, rules)
-  spec edits = edits_of(read, words)
+  spec settled = settle(read.words, rules)
 
-  // All the markup comes back, unchanged and in order, and each piece keeps its mark.
-  claim sentence.text_of(result) == woven(read, edits, read.glyphs.size)
-  claim result.size == pieces.size and every i, piece in pieces { result[i].has_mark_of(piece) }
-
-  // Only the rules' small words and their spaces are touched, and never a word of a title.
-  claim every change in edits { outcome.may_be_edited(change.glyph, read, pieces, rules) }
-
-  // No word merges if any of it is in a pronoun or a title.
-  claim every word in words {
-    if outcome.is_merged(word) { outcome.is_unmarked(word, read, pieces) }
-  }
-
+  // Markup and marks come back, only small words change, and titles and pronouns are respected.
+  claim does_no_harm(result, pieces, read, settled, edits_of(read, settled), rules)
   claim if pieces is [:fixed(text)] { sentence.text_of(result) == text }
 
-  given = sentence.read(pieces)
-  settled = settle(given.words, rules)
-  proof writing.no_edits_give_the_source(given)
-  rewrite(pieces, given, settled)
+  proof rewrite.no_edits_give_the_source(read)
+  Resolution.of(pieces, rules).pieces
 }
 
 // Like `resolve`, but a piece may say how its first word sounds.
@@ -95,10 +80,7 @@ pub fn resolve_sounded(pieces: [SoundedPiece], rules: Rules) -> Text {
     if pieces.all(each => each.sound is none) { result == text }
   }
 
-  resolved = resolve_sounded_pieces(pieces, rules)
-  texts = resolved.map(each => each.piece.text())
-  proof writing.pieces_join(without_sounds(resolved), texts)
-  texts.join("")
+  joined(sounds.into_bare(resolve_sounded_pieces(pieces, rules)))
 }
 
 // Like `resolve_pieces`. A piece also keeps its sound, unless its text has changed and has no word
@@ -107,23 +89,16 @@ pub fn resolve_sounded_pieces(pieces: [SoundedPiece], rules: Rules) -> List<Soun
   spec bare = without_sounds(pieces)
   spec spelled = sentence.read(bare)
   spec read = sounds.with_sounds(spelled, pieces)
-  spec words = settle(read.words, rules)
-  spec edits = edits_of(read, words)
+  spec settled = settle(read.words, rules)
 
-  // Sounds take nothing from what `resolve_pieces` claims of markup, titles and pronouns.
-  claim sentence.text_of(without_sounds(result)) == woven(read, edits, read.glyphs.size)
-  claim result.size == bare.size and every i, piece in bare { result[i].piece.has_mark_of(piece) }
-  claim every change in edits { outcome.may_be_edited(change.glyph, read, bare, rules) }
-  claim every word in words {
-    if outcome.is_merged(word) { outcome.is_unmarked(word, read, bare) }
-  }
+  claim does_no_harm(without_sounds(result), bare, read, settled, edits_of(read, settled), rules)
 
   // A sound belongs to its piece's first word alone, and nothing elides before a consonant sound.
   claim sounds.have_right_sounds(read.words, pieces, spelled)
   claim every at, each in pieces {
-    every i in 1..words.size {
-      if each.sound == :consonant and sounds.is_first_word(words[i].from, at, spelled) {
-        outcome.is_unelided(words[i - 1], read.words, rules)
+    every i in 1..settled.size {
+      if each.sound == :consonant and sounds.is_first_word(settled[i].from, at, spelled) {
+        outcome.is_unelided(settled[i - 1], read.words, rules)
       }
     }
   }
@@ -132,8 +107,6 @@ pub fn resolve_sounded_pieces(pieces: [SoundedPiece], rules: Rules) -> List<Soun
     without_sounds(result) == resolve_pieces(bare, rules)
   }
 
-  plain = without_sounds(pieces)
-  given = sounds.with_sounds(sentence.read(plain), pieces)
-  settled = settle(given.words, rules)
-  sounds.restored(rewrite(plain, given, settled), pieces, given, settled)
+  resolution = Resolution.of_sounded(pieces, rules)
+  sounds.restored(take resolution.pieces, pieces, resolution.read, resolution.settled)
 }

@@ -8,6 +8,16 @@ pub data SoundedPiece { piece: Piece, sound: Sound? = none }
 
 pub fn without_sounds(pieces: [SoundedPiece]) -> List<Piece> { pieces.map(each => each.piece) }
 
+// Like `without_sounds`, but it copies no text.
+pub fn into_bare(take pieces: List<SoundedPiece>) -> List<Piece> {
+  claim result == without_sounds(old pieces)
+
+  var bare = List<Piece>()
+  bare.reserve(pieces.size)
+  for each in take pieces { bare.push(take each.piece) }
+  bare
+}
+
 // The word starts in the piece, and is the first to reach the piece's first letter or digit.
 pub spec fn is_first_word(index: Int, piece: Int, sentence: Sentence) -> Bool {
   place = sentence.places.get(index) else return false
