@@ -8,6 +8,7 @@ pub module
 
 import ./src/braces
 import ./src/outcome
+import ./src/piece { text_of }
 import ./src/resolution { Resolution, does_no_harm, joined }
 import ./src/rewrite { edits_of }
 import ./src/rules as language
@@ -17,7 +18,7 @@ import ./src/sounds { without_sounds }
 import ./src/spelling
 import ./src/template as templates
 
-pub type Piece = sentence.Piece
+pub type Piece = piece.Piece
 pub type Sound = spelling.Sound
 pub type SoundedPiece = sounds.SoundedPiece
 pub type Rules = language.Rules
@@ -49,7 +50,7 @@ pub fn fill(template: Template, values: Map<Text, Value>, rules: Rules) -> Text 
 
 // Joins the pieces, and fixes the small words where they meet. Tags come back as they were given.
 pub fn resolve(pieces: [Piece], rules: Rules) -> Text {
-  claim result == sentence.text_of(resolve_pieces(pieces, rules))
+  claim result == text_of(resolve_pieces(pieces, rules))
 
   // So a second pass over the text changes nothing.
   claim if pieces is [:fixed(text)] { result == text }
@@ -65,7 +66,7 @@ pub fn resolve_pieces(pieces: [Piece], rules: Rules) -> List<Piece> {
 
   // Markup and marks come back, only small words change, and titles and pronouns are respected.
   claim does_no_harm(result, pieces, read, settled, edits_of(read, settled), rules)
-  claim if pieces is [:fixed(text)] { sentence.text_of(result) == text }
+  claim if pieces is [:fixed(text)] { text_of(result) == text }
 
   proof rewrite.no_edits_give_the_source(read)
   Resolution.of(pieces, rules).pieces
@@ -73,7 +74,7 @@ pub fn resolve_pieces(pieces: [Piece], rules: Rules) -> List<Piece> {
 
 // Like `resolve`, but a piece may say how its first word sounds.
 pub fn resolve_sounded(pieces: [SoundedPiece], rules: Rules) -> Text {
-  claim result == sentence.text_of(without_sounds(resolve_sounded_pieces(pieces, rules)))
+  claim result == text_of(without_sounds(resolve_sounded_pieces(pieces, rules)))
 
   // A sentence with no sounds comes out as it does from `resolve`.
   claim if resolve(without_sounds(pieces), rules) returns text {

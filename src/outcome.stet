@@ -1,7 +1,8 @@
 // Describes settled words by comparing them with the words that were read, for claims to use.
 // Nothing here depends on the order in which `settle` works.
+import ./piece { Piece }
 import ./rules { Form, Rules }
-import ./sentence { Piece, Sentence, Word }
+import ./sentence { Sentence, Word }
 import ./spelling { Sound }
 
 part proofs/outcome

@@ -1,9 +1,10 @@
 // Takes pieces through every step: reading them, settling their words and writing those back. Each
 // of the package's entry points comes here.
 import ./outcome
+import ./piece { Piece, text_of }
 import ./rewrite as writing { Edit, rewrite, woven }
 import ./rules { Rules }
-import ./sentence { Piece, Sentence, Word, text_of }
+import ./sentence { Sentence, Word }
 import ./settle { settle }
 import ./sounds { SoundedPiece, with_sounds, without_sounds }
 

@@ -1,6 +1,7 @@
 // Writes settled words back into the pieces that they were read from.
 import ./markup
-import ./sentence { Piece, Place, Sentence, Word, are_laid_out, text_of }
+import ./piece { Piece, text_of }
+import ./sentence { Place, Sentence, Word, are_laid_out }
 import ./settle { covers }
 import ./spelling
 

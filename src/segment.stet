@@ -1,6 +1,6 @@
 // What a template is made of, once it has been read.
 import ./context { Enclosure }
-import ./sentence { Piece }
+import ./piece { Piece }
 
 // The template's own text is HTML, whichever kind of template it came from.
 pub type Segment = own(Piece) | slot(Slot)

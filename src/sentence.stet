@@ -1,43 +1,14 @@
 // Joins a sentence's pieces, and splits what a reader would see into words.
-import ./markup { Glyph, Reading, Tag }
+import ./markup { Glyph, Reading }
+import ./meeting
+import ./piece { Piece, text_of }
 import ./spelling { Sound }
-
-// One part of a sentence. Its text is markup, so escape a value that may hold a < or an &.
-pub type Piece =
-  | fixed(Text)      // The template's own text.
-  | inserted(Text)   // A value.
-  | pronoun(Text)    // Its words may elide, but never merge.
-  | protected(Text)  // A title or a name, whose words never change.
-
-pub fn Piece.text(self) -> Str {
-  match self {
-    :fixed(text) | :inserted(text) | :pronoun(text) | :protected(text) => text
-  }
-}
-
-internal fn Piece.with_text(self, take text: Text) -> Piece {
-  match self {
-    :fixed(_) => :fixed(text)
-    :inserted(_) => :inserted(text)
-    :pronoun(_) => :pronoun(text)
-    :protected(_) => :protected(text)
-  }
-}
-
-pub spec fn Piece.has_mark_of(self, other: Piece) -> Bool {
-  match self {
-    :fixed(_) => other is :fixed(_)
-    :inserted(_) => other is :inserted(_)
-    :pronoun(_) => other is :pronoun(_)
-    :protected(_) => other is :protected(_)
-  }
-}
 
 // The kind of piece that a word is in.
 pub type Role = fixed | inserted | pronoun | protected
 
-fn Piece.role(self) -> Role {
-  match self {
+fn role_of(piece: Piece) -> Role {
+  match piece {
     :fixed(_) => :fixed
     :inserted(_) => :inserted
     :pronoun(_) => :pronoun
@@ -56,7 +27,7 @@ pub data Word {
   text: Text,
   key: Text,
   role: Role,
-  // Only the first word of a value can have one.
+  // Only a piece's first word can have one, and the piece may be of any kind.
   sound: Sound? = none,
   gap: Gap,
   // Whether pieces meet between its start and that of the word before it, and the word after it.
@@ -79,11 +50,6 @@ pub data Sentence {
   words: List<Word>,
   // There's one for each word.
   places: List<Place>,
-}
-
-pub spec fn text_of(pieces: [Piece]) -> [u8] {
-  last = pieces.last() else return []
-  text_of(pieces[..pieces.size - 1]) + last.text()
 }
 
 pub spec fn Sentence.is_read_from(self, pieces: [Piece]) -> Bool {
@@ -158,32 +124,11 @@ pub fn read(pieces: [Piece]) -> Sentence {
   }
 
   Reading { glyphs, tags } = markup.read(source)
-  meeting_points = meeting_points_of(pieces, piece_ends, tags)
+  meeting_points = meeting.points_of(pieces, piece_ends, tags)
   places = places_of(glyphs)
   var sentence = Sentence { source, piece_ends, meeting_points, glyphs, words: [], places }
   sentence.words = List.filled_by(sentence.places.size, index => sentence.word_at(index, pieces))
   sentence
-}
-
-// Pieces meet at each end of a value, unless it's inside a tag, and between two fixed pieces.
-fn meeting_points_of(pieces: [Piece], piece_ends: [Size], tags: [Tag]) -> List<Size> {
-  makes_points = List.filled_by(pieces.size, at => {
-    pieces[at] is not :fixed(_)
-      and not is_inside_tag(piece_ends[at] - pieces[at].text().size, piece_ends[at], tags)
-  })
-
-  var points = List<Size>()
-  for at in 1..pieces.size {
-    are_fixed = pieces[at - 1] is :fixed(_) and pieces[at] is :fixed(_)
-    if are_fixed or makes_points[at - 1] or makes_points[at] { points.push(piece_ends[at - 1]) }
-  }
-
-  points
-}
-
-// Whether the bytes start..end are between the < and the > of one tag or comment.
-fn is_inside_tag(start: Size, end: Size, tags: [Tag]) -> Bool {
-  tags.get(tags.partition_point(tag => tag.end <= end)) is some(tag) and tag.start < start
 }
 
 // Whether two pieces meet anywhere between the starts of two glyphs.
@@ -243,7 +188,7 @@ fn Sentence.role_at(self, place: Place, pieces: [Piece]) -> Role {
       every done in place.start..at {
         every i in 0..pieces.size {
           if i != first and @is_in_piece(done, i) {
-            not is_marked(pieces[first]) and not is_marked(pieces[i])
+            not pieces[first].is_marked() and not pieces[i].is_marked()
           }
         }
       }
@@ -254,19 +199,17 @@ fn Sentence.role_at(self, place: Place, pieces: [Piece]) -> Role {
       invariant if is_valid {
         every i in first + 1..pieces.size {
           if @is_in_piece(at, i) and max(glyph.start, @piece_ends[i - 1]) < byte {
-            not is_marked(pieces[first]) and not is_marked(pieces[i])
+            not pieces[first].is_marked() and not pieces[i].is_marked()
           }
         }
       }
 
-      if is_marked(pieces[first]) or is_marked(pieces[@piece_at(byte)]) { return :protected }
+      if pieces[first].is_marked() or pieces[@piece_at(byte)].is_marked() { return :protected }
     }
   }
 
-  pieces[first].role()
+  role_of(pieces[first])
 }
-
-fn is_marked(piece: Piece) -> Bool { piece is :pronoun(_) | :protected(_) }
 
 // `glyphs` has those between two words, and then the first of the second word.
 fn gap_of(glyphs: [Glyph]) -> Gap {

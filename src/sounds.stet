@@ -1,6 +1,7 @@
 // Gives each piece's sound to its first word, and hands the sounds back with the resolved pieces.
 import ./markup
-import ./sentence { Piece, Sentence, Word, are_laid_out, are_rising }
+import ./piece { Piece }
+import ./sentence { Sentence, Word, are_laid_out, are_rising }
 import ./spelling { Sound }
 
 // With no sound, the spelling of the piece's first word decides.

@@ -1,10 +1,10 @@
 // Reads a template once, and turns it into pieces for each set of values.
 import ./braces { TemplateError }
 import ./escaping
+import ./piece { Piece }
 import ./placement
 import ./plain_text
 import ./segment { Segment, Setting, Slot }
-import ./sentence { Piece }
 import ./sounds { SoundedPiece }
 import ./spelling { Sound }
 import ./trusted
