@@ -9,9 +9,9 @@
 // typed is still escaped at the first of those steps, so it comes back.
 import unicode
 import ./braces { Located }
+import ./characters
 import ./escaping
 import ./segment { Segment, Slot }
-import ./sentence
 
 const hidden_break = "<br>"
 
@@ -69,7 +69,7 @@ pub fn with_breaks(plain: Str) -> Text {
   escaped = escaping.for_text(plain)
   var html = ""
   for char in escaped.chars {
-    if char == '\t' or sentence.is_line_ending(char) { html.add(hidden_break) }
+    if char == '\t' or characters.is_line_ending(char) { html.add(hidden_break) }
     html.push_char(char)
   }
 

@@ -1,9 +1,10 @@
 // Writes settled words back into the pieces that they were read from.
 import ./markup
 import ./piece { Piece, text_of }
-import ./sentence { Place, Sentence, Word, are_laid_out }
+import ./sentence { Sentence, Word }
 import ./settle { covers }
 import ./spelling
+import ./splitting { Place, are_laid_out }
 
 part proofs/rewrite
 

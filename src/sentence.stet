@@ -1,8 +1,9 @@
-// Joins a sentence's pieces, and splits what a reader would see into words.
+// Reads a sentence's pieces as one text, and says of each word where it stands among them.
 import ./markup { Glyph, Reading }
 import ./meeting
 import ./piece { Piece, text_of }
 import ./spelling { Sound }
+import ./splitting { Gap, Place, are_laid_out, gap_of, places_of }
 
 // The kind of piece that a word is in.
 pub type Role = fixed | inserted | pronoun | protected
@@ -15,12 +16,6 @@ fn role_of(piece: Piece) -> Role {
     :protected(_) => :protected
   }
 }
-
-// What lies between a word and the next one, apart from formatting tags.
-pub type Gap =
-  | spaces   // There may be none, as after "l'".
-  | quote    // An opening quotation mark.
-  | barrier  // A blank line, a tag such as <br>, or the end of the sentence.
 
 // A word, or a single punctuation mark, which no rule can name.
 pub data Word {
@@ -37,9 +32,6 @@ pub data Word {
   from: Size,
   to: Size,
 }
-
-// A word's glyphs are start..end, and the spaces right after it are end..spaces_end.
-pub data Place { start: Size, end: Size, spaces_end: Size }
 
 pub data Sentence {
   source: Text,
@@ -64,15 +56,6 @@ pub spec fn Sentence.is_read_from(self, pieces: [Piece]) -> Bool {
 pub spec fn are_rising(ends: [Size]) -> Bool {
   every i, end in ends {
     every earlier in 0..i { ends[earlier] <= end }
-  }
-}
-
-// No two overlap, and what each counts as spaces are spaces.
-pub spec fn are_laid_out(places: [Place], glyphs: [Glyph]) -> Bool {
-  every i, place in places {
-    place.start < place.end <= place.spaces_end <= glyphs.size
-      and (every at in place.end..place.spaces_end { glyphs[at].char.is_space() })
-      and every earlier in 0..i { places[earlier].spaces_end <= place.start }
   }
 }
 
@@ -209,120 +192,4 @@ fn Sentence.role_at(self, place: Place, pieces: [Piece]) -> Role {
   }
 
   role_of(pieces[first])
-}
-
-// `glyphs` has those between two words, and then the first of the second word.
-fn gap_of(glyphs: [Glyph]) -> Gap {
-  var gap = Gap.spaces, newlines = 0
-  for index, glyph in glyphs {
-    newlines += lines_ended(glyph.char, glyphs.get(index + 1)?.char)
-    if glyph.follows_break or newlines > 1 { return :barrier }
-    if index < glyphs.size - 1 and not glyph.char.is_space() {
-      gap = :quote
-      newlines = 0
-    }
-  }
-
-  gap
-}
-
-pub fn is_line_ending(char: Char) -> Bool { lines_ended(char, none) > 0 }
-
-fn lines_ended(char: Char, next: Char?) -> Int {
-  match char {
-    '\n' | '\u{b}' | '\u{c}' | '\u{85}' | '\u{2028}' => 1
-    '\r' => if next == '\n' { 0 } else { 1 }
-    '\u{2029}' => 2  // The paragraph separator is as good as a blank line.
-    else => 0
-  }
-}
-
-fn places_of(glyphs: [Glyph]) -> List<Place> {
-  claim are_laid_out(result, glyphs)
-
-  var places = List<Place>(), at = 0
-  while at < glyphs.size {
-    invariant are_laid_out(places, glyphs) and every place in places { place.spaces_end <= at }
-
-    if glyphs[at].char.is_space() or opens_quote(glyphs, at) {
-      at += 1
-      continue
-    }
-
-    start = at
-    end = word_end(glyphs, start)
-    at = end
-    while continuation(glyphs, at) is some(char) and char.is_space() { at += 1 }
-
-    places.push(Place { start, end, spaces_end: at })
-  }
-
-  places
-}
-
-// An apostrophe is the last character of a word, so "qu'à" is two.
-fn word_end(glyphs: [Glyph], start: Size) -> Size {
-  claim start < result <= glyphs.size
-
-  var end = start + 1
-  if not starts_word(glyphs, start) { return end }
-  while continuation(glyphs, end) is some(char) {
-    if spelling.is_apostrophe(char) { return end + 1 }
-
-    var at = end
-    while continuation(glyphs, at) is some(symbol) and is_inner_symbol(symbol) { at += 1 }
-    if not (continuation(glyphs, at) is some(next) and is_word_character(next)) { break }
-    end = at + 1
-  }
-
-  end
-}
-
-// The character at `at`, unless there's a break before it.
-fn continuation(glyphs: [Glyph], at: Int) -> Char? {
-  glyph = try glyphs.get(at)
-  if glyph.follows_break { none } else { glyph.char }
-}
-
-// The character before the one at `at`, unless there's a break between them.
-fn preceding(glyphs: [Glyph], at: Size) -> Char? {
-  if glyphs[at].follows_break { none } else { glyphs.get(at - 1)?.char }
-}
-
-// A lone dot can start a word, as in the domain ".de".
-fn starts_word(glyphs: [Glyph], at: Size) -> Bool {
-  if glyphs[at].char != '.' { return is_word_character(glyphs[at].char) }
-  touches_word(glyphs, at) and preceding(glyphs, at) != '.'
-}
-
-fn opens_quote(glyphs: [Glyph], at: Size) -> Bool {
-  match glyphs[at].char {
-    '«' | '‹' | '“' | '„' | '\u{201f}' | '‚' | '⹂' | '「' | '『' | '\u{301d}' | '﹁' | '﹃' | '｢' =>
-      true
-    '"' => touches_word(glyphs, at)              // It could also be a closing one.
-    '‘' | '‛' => not follows_letter(glyphs, at)  // It could also be in a name, such as "Sa‘id".
-    else => false
-  }
-}
-
-fn follows_letter(glyphs: [Glyph], at: Size) -> Bool {
-  preceding(glyphs, at) is some(char) and spelling.is_alphanumeric(char)
-}
-
-fn touches_word(glyphs: [Glyph], at: Size) -> Bool {
-  continuation(glyphs, at + 1) is some(char) and is_word_character(char)
-}
-
-// The symbols keep "prends-le", "@le" and "lang=de" whole, so that no small word is found in them.
-// With < and & among them, a new spelling can't complete a tag or a character reference.
-fn is_word_character(char: Char) -> Bool {
-  spelling.is_alphanumeric(char)
-    or char is '-' | '\u{2010}' | '\u{2011}' | '_' | '/' | '\\' | '@' | '#' | '=' | '<' | '&'
-}
-
-// These are only part of a word if it goes on right after them, as in "novel·la" or "?q=tour+de".
-fn is_inner_symbol(char: Char) -> Bool {
-  is_in_address = char is '.' | ',' | ':' | ';' | '?' | '!' | '+' | '*' | '%' | '$' | '~' | '^'
-    | '`' | '|' | '(' | ')' | '[' | ']' | '{' | '}'
-  is_in_address or char is '·' | '•' | '‧' | '∙' | '⋅' | '⸱' | '・'
 }

@@ -1,8 +1,9 @@
 // Gives each piece's sound to its first word, and hands the sounds back with the resolved pieces.
 import ./markup
 import ./piece { Piece }
-import ./sentence { Sentence, Word, are_laid_out, are_rising }
+import ./sentence { Sentence, Word, are_rising }
 import ./spelling { Sound }
+import ./splitting { are_laid_out }
 
 // With no sound, the spelling of the piece's first word decides.
 pub data SoundedPiece { piece: Piece, sound: Sound? = none }
