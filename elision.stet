@@ -45,7 +45,8 @@ pub fn fill(template: Template, values: Map<Text, Value>, rules: Rules) -> Text 
   claim if succeeds { template.names().all(name => values.has(name)) }
   claim if fails FillError(error) { templates.is_first_unfilled(error.name, template, values) }
 
-  templates.finish(template, resolve_sounded(templates.pieces_of(template, values), rules))
+  resolved = Resolution.of_sounded(templates.pieces_of(template, values), rules).pieces
+  templates.finish(template, joined(resolved))
 }
 
 // Joins the pieces, and fixes the small words where they meet. Tags come back as they were given.

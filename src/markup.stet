@@ -99,7 +99,7 @@ fn is_object(tag_name: Str) -> Bool {
 
 // Where the token that the tokenizer found in from..end really starts. That's after any </>, which
 // the tokenizer skips.
-pub fn token_start(source: Str, from: Size, end: Size) -> Size {
+pub inline fn token_start(source: Str, from: Size, end: Size) -> Size {
   var start = from
   while source[start..end].starts_with("</>") { start += "</>".size }
   start

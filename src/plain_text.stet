@@ -26,29 +26,29 @@ spec fn is_break_at(html: [u8], at: Int) -> Bool { html.slice(at, at + 4) == "<b
 
 pub fn segments_of(parts: [Located]) -> List<Segment> {
   var segments = List<Segment>(), follows_placeholder = false
+  segments.reserve(parts.size)
   for located in parts {
     segments.push(match located.part {
-      :fixed(text) => :own(:fixed(own_html(text, follows_placeholder)))
-      :pronoun(words) => :own(:pronoun(own_html(words, follows_placeholder)))
-      :protected(words) => :own(:protected(own_html(words, follows_placeholder)))
-      :placeholder(name) => :slot(Slot { name, setting: :plain_text })
+      :fixed(text) => :own(:fixed(own_html(text, edit follows_placeholder)))
+      :pronoun(words) => :own(:pronoun(own_html(words, edit follows_placeholder)))
+      :protected(words) => :own(:protected(own_html(words, edit follows_placeholder)))
+      :placeholder(name) => {
+        follows_placeholder = true
+        :slot(Slot { name, setting: :plain_text })
+      }
     })
-
-    // The spaces after a placeholder may run through several parts.
-    follows_placeholder = match located.part {
-      :fixed(text) | :pronoun(text) | :protected(text) =>
-        follows_placeholder and leading_spaces(text) == text
-      :placeholder(_) => true
-    }
   }
 
   segments
 }
 
-// Writes some of the template's own text. The spaces after a placeholder are written as a value is.
-fn own_html(text: Str, follows_placeholder: Bool) -> Text {
+// Writes some of the template's own text. The spaces after a placeholder are written as a value is,
+// and may run through several parts, so `follows_placeholder` lasts until something else comes.
+fn own_html(text: Str, edit follows_placeholder: Bool) -> Text {
   spaces = if follows_placeholder { leading_spaces(text) } else { "" }
-  with_breaks(spaces) + escaping.for_text(text[spaces.size..])
+  rest = text[spaces.size..]
+  if not rest.is_empty() { follows_placeholder = false }
+  with_breaks(spaces) + escaping.for_text(rest)
 }
 
 // They include line endings, tabs and the invisible characters that a reader skips.
