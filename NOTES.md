@@ -42,7 +42,7 @@
 - A capitalized word that isn't the first of its inserted value is taken as part of a name, and doesn't change. So "{Jack Ma} a écrit" doesn't become "Jack Mon a écrit", and `{PRÈS DE} {ORLÉANS}` doesn't elide. If a merge leaves it first, it changes at once, as it would on a second pass, so `de {les De Angelis}` gives "des D'Angelis".
 
 ### Merges and capitals
-- A merged word stands where its first word was, and may then elide or merge again. Tags that held only the second word are kept, empty.
+- A merged word stands where its first word was, and may then elide or merge again.
 - A merge puts the word after it at a meeting point. If that word then changes, the words before it are settled against its new spelling, even if they no longer merge.
 - A merged word takes its first word's capitals. After a lone capital, as in "À LE", it's all capitals if the second word was written with several letters, all capitals.
 - Whether a stretch between breaks has a lower-case letter, and so is no headline, goes by the text as it was given. The ordinal signs º and ª don't count, so "1º PREMIO" can be in a headline.
@@ -57,11 +57,9 @@
 - A sound belongs to the word that has the value's first letter or digit. So a value such as "-" or "…" has no word, and "(Ypres)" with a vowel sound still gives "de (Ypres)". If that word began before the value, the sound does nothing, even if more words follow in the value.
 - A word keeps its sound when it elides, and a merged word has its first word's sound. So a consonant sound on the "à" of `jusque {à} le port` gives "jusque au port", and one on `beaucoup de {des amis}` still gives "beaucoup d'amis".
 - A fixed piece isn't a value, but if it's given a sound, that works as a value's does.
-- A name that has to go both ways, such as "Hollande", should be left out of `blocks_elision`, and given a consonant sound where it needs one.
 
 ### Reading a template
 - A refusal's position counts Unicode code points, so an accent that's encoded separately counts as one.
-- The text of a `<title>` or a `<textarea>` is visible text.
 - Marked words are the template's own text, so in HTML they may hold tags and references, as in `{protected:Le <i>Monde</i>}`. They have to start and end in visible text, and can't end partway through a tag or a reference.
 - After an `&` and any letters or digits, a placeholder is taken to complete a reference, whether or not one starts that way. So `R&D{x}` is refused, and `R&amp;D{x}` isn't.
 - A placeholder is taken to complete a tag if that could be a numbered one, as in `<1{x}`. In a `<noscript>`, so is one in an attribute, right after a `<` or a `</` and any letters, since a value could make `</noscript` of them.

@@ -22,6 +22,11 @@ test "a symbol in the template keeps the full form, and one in the value doesn't
 
 test "a break only stops the elision" { expect with_x(`de le<br>{x}`, "ami") == "du<br>ami" }
 
+test "plain text can lose a line ending before a value, but not one in the value" {
+  expect filled(Template.plain_text("de\n\{x}"), [("x", Value { text: "Anne" })]) == "d'Anne"
+  expect filled(Template.plain_text(`de{x}`), [("x", Value { text: "\nAnne" })]) == "de\nAnne"
+}
+
 test "an attribute isn't reworded, unless its text is filled first" {
   expect with_x(`<img alt="Photo de le {x}">`, "chat") == `<img alt="Photo de le chat">`
 
